@@ -1,0 +1,25 @@
+# Notes
+
+## Open questions
+- **What is the length "with no reuse"?** It's taken to be the length when no byte serves two
+  stations: the sum of every field on every station's list, so a command that three stations take
+  counts three times. Counting it once gives a length that some plants can't meet. Two stations that
+  list the same two commands in opposite orders, with one window each, need one of them sent twice.
+- **May a station write over its own commands?** Some hardware can, and the message would be shorter.
+  The spec says that a station writes "into others", and reuses what "earlier stations have finished
+  with", so it may not.
+- **What is a window?** It's taken to be one run of the message's bytes, mapped in one direction to
+  one run of the station's memory, where the fields lie in the order listed, with no gaps. Fields are
+  whole bytes.
+
+## Rules that must always hold
+1. Every station receives exactly its own commands, as the controller sent them. No command is
+   overwritten before its last reader has seen it.
+2. Every reading returns to the controller intact.
+3. No station gets more windows than it supports.
+4. The message is never longer than it would be with no reuse.
+5. A plant is only refused for its windows if no layout could serve it.
+
+## Other rules
+- A mistake in the plant's file is reported with its line, and nothing else is printed.
+- Bytes of the message that carry no command leave the controller as zeros.
