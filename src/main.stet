@@ -1,0 +1,33 @@
+// plant-image [FILE]
+//
+// Reads a plant's stations and fields, and maps them into one circulating message.
+import cli
+import io
+import system
+import ./parse
+
+// Maps a plant's fields into one message. Reads standard input if there's no FILE.
+data Options { file: cli.FileOrDash? }
+
+Options is cli.Cli { file as "FILE" }
+
+fn report_error(exit_code: u8, message: Str) -> u8 {
+  io.report(exit_code, "plant-image: {system.unquoted_line(message)}")
+}
+
+fn main() -> u8 {
+  options = cli.read<Options>("plant-image") catch e { return cli.report(e) }
+  input = io.reader_or_stdin(options.file?.path()).read_all() catch e {
+    return report_error(2, "{e}")
+  }
+
+  plant = parse.parse(input) catch mistake {
+    return report_error(1, "line {mistake.line}: {mistake.problem.message}")
+  }
+
+  io.with_stdout(add => add("{plant.size_without_reuse()} bytes with no reuse\n")) catch e {
+    return report_error(3, "the output is incomplete: {e}")
+  }
+
+  0
+}

@@ -1,0 +1,43 @@
+// These tests run the real main on a simulated machine.
+import server/scenarios { CommandResult, run_command, start_command }
+
+const two_stations = """
+  station crusher windows 2
+    command speed 2 = 01f4
+    reading load 1 = 7f
+  station belt windows 2
+    command run 1 = 01
+    reading weight 2 = 0abc
+  """
+
+fn with_tool(scene: fn()) {
+  scenarios.run(main, autostart: false, files: [("in", two_stations)], scene)
+}
+
+test "a plant is read from a file or from standard input" with scenarios {
+  with_tool(() => {
+    expected = CommandResult { stdout: "6 bytes with no reuse\n" }
+    expect run_command("in") == expected
+    expect run_command(each("", "-"), input: two_stations) == expected
+  })
+}
+
+test "a mistake in the plant exits with 1, and a missing file with 2" with scenarios {
+  with_tool(() => {
+    expect run_command("", input: "\nreading x 1") == CommandResult {
+      exit_code: 1,
+      stderr: "plant-image: line 2: a field needs a `station` line above it\n",
+    }
+
+    expect run_command("x")
+      == CommandResult { exit_code: 2, stderr: "plant-image: \"x\": no such file or folder\n" }
+  })
+}
+
+test "a reader that goes away ends the tool with 141" with scenarios {
+  with_tool(() => {
+    process = start_command("in")
+    process.close_output()
+    expect process.wait_for_exit(1m) == 141
+  })
+}

@@ -1,0 +1,62 @@
+test "stations keep their order, and so do their fields" {
+  input = """
+    # The crusher comes first.
+    station crusher windows 2
+      command speed 2 = 01F4  # rpm
+      reading load 1 = 7f
+      command gap 1 = 20
+
+    station belt windows 1
+      reading load 1 = 00
+    """
+  expect parse(input) == Plant {
+    commands: [
+      Field { name: "crusher/speed", value: [0x01, 0xf4] },
+      Field { name: "crusher/gap", value: [0x20] },
+    ],
+    stations: [
+      Station {
+        name: "crusher",
+        max_windows: 2,
+        commands: [0, 1],
+        readings: [Field { name: "crusher/load", value: [0x7f] }],
+      },
+      Station { name: "belt", max_windows: 1, readings: [Field { name: "belt/load", value: [0] }] },
+    ],
+  }
+}
+
+test "a missing value is made up by counting, and never has a zero" {
+  plant = parse("station a windows 2\ncommand x 254\nreading y 3")
+  expect plant.commands[0].value[..2] == [1, 2]
+  expect plant.stations[0].readings[0].value == [255, 1, 2]
+}
+
+test "a file from Windows reads the same" {
+  expect parse("\u{feff}station a windows 1\r\n\treading x 1\r\n")
+    == parse("station a windows 1\nreading x 1")
+}
+
+// Expects a mistake on the last of these lines, which follow a station called a.
+fn expect_problem(lines: [u8], problem: Problem) {
+  line = lines.count(byte => byte == '\n') + 2
+  found = parse(concat(["station a windows 2\n", lines])) catch mistake {
+    expect mistake == Mistake { line, problem }
+    return
+  }
+
+  panic("accepted {found}")
+}
+
+test "each mistake is reported with its line" {
+  expect_problem([0xff], :not_utf8)
+  expect_problem("\n\nsensor x 1", :unknown_line)
+  expect_problem(each("station b", "station b windows -1", "station b windows 1 2"), :bad_station)
+  expect_problem(each("reading x", "command", "command x 1 00", "command x 1 ="), :bad_field)
+  expect_problem(each("reading a/b 1", "station \u{1b}[0m windows 1"), :bad_name)
+  expect_problem("reading x {each("0", "-1", "1.5", "4294967296", "9".repeat(30))}", :bad_size)
+  expect_problem("reading x 2 = {each("00", "000", "000000", "00zz")}", :bad_value)
+  expect_problem("station a windows 1", :station_repeats)
+  expect_problem("command x 1\n{each("command", "reading")} x 1", :field_repeats)
+  expect parse("reading x 1") fails Mistake { line: 1, problem: :no_station }
+}
