@@ -4,7 +4,9 @@
 import cli
 import io
 import system
+import ./layout { plan }
 import ./parse
+import ./report
 
 // Maps a plant's fields into one message. Reads standard input if there's no FILE.
 data Options { file: cli.FileOrDash? }
@@ -25,7 +27,15 @@ fn main() -> u8 {
     return report_error(1, "line {mistake.line}: {mistake.problem.message}")
   }
 
-  io.with_stdout(add => add("{plant.size_without_reuse()} bytes with no reuse\n")) catch e {
+  layout = plan(plant) catch e {
+    needed = e.needed.with_noun("window")
+    return report_error(1, "station {e.station} needs {needed}, but supports {e.supported}")
+  }
+
+  io.with_stdout(add => {
+    add(report.summary(plant, layout))
+    add(report.window_tables(plant, layout))
+  }) catch e {
     return report_error(3, "the output is incomplete: {e}")
   }
 

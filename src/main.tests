@@ -10,13 +10,28 @@ const two_stations = """
     reading weight 2 = 0abc
   """
 
+const two_stations_report = """
+  Message: 4 bytes (6 with no reuse)
+
+  Window tables
+    crusher uses 2 of 2 windows
+      maps      offset  size  local
+      commands       1     2      0
+      readings       3     1      0
+    belt uses 2 of 2 windows
+      maps      offset  size  local
+      commands       0     1      0
+      readings       1     2      0
+
+  """
+
 fn with_tool(scene: fn()) {
   scenarios.run(main, autostart: false, files: [("in", two_stations)], scene)
 }
 
 test "a plant is read from a file or from standard input" with scenarios {
   with_tool(() => {
-    expected = CommandResult { stdout: "6 bytes with no reuse\n" }
+    expected = CommandResult { stdout: two_stations_report }
     expect run_command("in") == expected
     expect run_command(each("", "-"), input: two_stations) == expected
   })
@@ -31,6 +46,16 @@ test "a mistake in the plant exits with 1, and a missing file with 2" with scena
 
     expect run_command("x")
       == CommandResult { exit_code: 2, stderr: "plant-image: \"x\": no such file or folder\n" }
+  })
+}
+
+test "a station with too few windows is named, and no layout is printed" with scenarios {
+  with_tool(() => {
+    expect run_command("", input: "station a windows 1\ncommand x 1\nreading y 1")
+      == CommandResult {
+        exit_code: 1,
+        stderr: "plant-image: station a needs 2 windows, but supports 1\n",
+      }
   })
 }
 

@@ -1,0 +1,86 @@
+import ./parse { parse }
+import ./samples { StationShape, sample_plant }
+
+test "a reading takes the bytes of an earlier station's commands" {
+  layout = plan(parse("""
+    station crusher windows 2
+      command speed 4
+      reading load 1
+    station belt windows 2
+      command run 1
+      reading weight 3
+    """))
+  expect layout == Layout {
+    size: 6,
+    commands: [1, 0],
+    tables: [
+      WindowTable {
+        commands: [Window { offset: 1, size: 4 }],
+        readings: Window { offset: 5, size: 1 },
+      },
+      WindowTable {
+        commands: [Window { offset: 0, size: 1 }],
+        readings: Window { offset: 2, size: 3 },
+      },
+    ],
+  }
+}
+
+test "a station doesn't write over its own commands" {
+  expect plan(parse("station a windows 2\ncommand x 4\nreading y 4")).size == 8
+}
+
+test "sensors ahead of the actuators have nothing to reuse, and those behind them do" {
+  sensor = "station sensor windows 1\nreading y 4\n"
+  actuator = "station actuator windows 1\ncommand x 4\n"
+  expect plan(parse(sensor + actuator)).size == 8
+  expect plan(parse(actuator + sensor)).size == 4
+}
+
+test "a plant with no fields has an empty message" {
+  expect plan(parse(each("", "station coupler windows 0"))).size == 0
+}
+
+test "a station needs a window for each direction that it uses" {
+  expect plan(parse("station a windows 1\ncommand x 1\nreading y 1")) fails TooFewWindows {
+    station: "a",
+    needed: 2,
+    supported: 1,
+  }
+
+  expect plan(parse("station a windows 0\n{each("command", "reading")} x 1")) fails TooFewWindows {
+    station: "a",
+    needed: 1,
+    supported: 0,
+  }
+}
+
+// No layout can be shorter than the most that the message has to hold at one station: the commands
+// that it or a later station takes, and the readings that it or an earlier one writes.
+fn shortest_possible(plant: Plant) -> Int {
+  var shortest = 0
+  for at in 0..plant.stations.size {
+    var needed = 0
+    for id, command in plant.commands {
+      if plant.stations[at..].any(later => later.commands.has(id)) { needed += command.value.size }
+    }
+
+    for earlier in plant.stations[..at + 1] {
+      for reading in earlier.readings { needed += reading.value.size }
+    }
+
+    shortest = max(shortest, needed)
+  }
+
+  shortest
+}
+
+test "the message is as short as any could be" (stations: List<StationShape>) {
+  plant = sample_plant(stations)
+  expect plan(plant).size == shortest_possible(plant)
+}
+
+test "no station gets more windows than it supports" (stations: List<StationShape>) {
+  plant = sample_plant(stations)
+  for at, table in plan(plant).tables { expect table.count() <= plant.stations[at].max_windows }
+}
