@@ -23,6 +23,20 @@ const two_stations_report = """
       commands       0     1      0
       readings       1     2      0
 
+  One pass
+    The controller sends
+      0: 01 01 f4 00
+    At crusher
+      takes   crusher/speed  at 1  01f4
+      writes  crusher/load   at 3  7f
+    At belt
+      takes   belt/run     at 0  01
+      writes  belt/weight  at 1  0abc  over crusher/speed
+    The controller gets back
+      0: 01 0a bc 7f
+      reads  crusher/load  at 3  7f
+      reads  belt/weight   at 1  0abc
+
   """
 
 fn with_tool(scene: fn()) {

@@ -33,7 +33,7 @@ fn window_table(station: Station, table: WindowTable) -> Text {
   heading + indented_table(rows, [:left, :right, :right, :right])
 }
 
-fn indented_table(rows: [List<Text>], alignments: [Align]) -> Text {
+pub fn indented_table(rows: [List<Text>], alignments: [Align]) -> Text {
   var text = ""
   for line in unicode.format_table(rows, alignments).lines() { text.add("    {line}\n") }
   text

@@ -1,0 +1,47 @@
+import ./layout { plan }
+import ./parse { parse }
+import ./pass { simulate_pass }
+
+fn trace_of(text: Str) -> Text {
+  plant = parse(text)
+  layout = plan(plant)
+  pass_trace(plant, layout, simulate_pass(plant, layout))
+}
+
+test "a reading names each command that it overwrites, even in part, and no other" {
+  text = trace_of("""
+    station a windows 1
+      command w 1
+      command x 2
+      command y 1
+      command z 1
+    station b windows 1
+      reading first 2
+      reading second 2
+      reading third 1
+    """)
+  expect text.contains("""
+      At b
+        writes  b/first   at 0  0607  over a/w, a/x
+        writes  b/second  at 2  0809  over a/x, a/y
+        writes  b/third   at 4  0a    over a/z
+
+    """)
+}
+
+test "a long value is cut short in its row, and whole in the dump" {
+  expect trace_of("station a windows 1\nreading x 21").ends_with("""
+      The controller gets back
+         0: 01 02 03 04 05 06 07 08 09 0a 0b 0c 0d 0e 0f 10 11 12 13 14
+        20: 15
+        reads  a/x  at 0  0102030405060708090a0b0c0d0e0f10...
+
+    """)
+}
+
+test "the trace shows what the pass delivered, and not what was meant" {
+  plant = parse("station a windows 2\ncommand x 1 = 01\nreading y 1 = 02")
+  damaged = Pass { sent: [1, 0], received: [[0xee]], returned: [1, 0xff] }
+  text = pass_trace(plant, plan(plant), damaged)
+  expect text.contains("takes   a/x  at 0  ee\n") and text.contains("reads  a/y  at 1  ff\n")
+}
