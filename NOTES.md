@@ -24,3 +24,5 @@
 - A mistake in the plant's file is reported with its line, and nothing else is printed.
 - Bytes of the message that carry no command leave the controller as zeros.
 - In the trace's rows, a value of more than 16 bytes is cut short with `...`. The dumps have it whole.
+- A shared command that no station takes is a mistake, and so is a station's own command that has a
+  shared one's name.

@@ -1,14 +1,16 @@
 // Reads a plant's file, which has these lines. A # starts a comment.
 //
+//   shared NAME SIZE [= HEX]     a command that any of the stations may take
 //   station NAME windows COUNT
+//   command NAME                 the station takes this shared command
 //   command NAME SIZE [= HEX]
 //   reading NAME SIZE [= HEX]
 import codec
-import ./plant { Field, Plant, Station }
+import ./plant { CommandId, Field, Plant, Station }
 
 pub table Problem | message: Str {
   not_utf8        | "the line isn't UTF-8"
-  unknown_line    | "expected `station`, `command` or `reading`"
+  unknown_line    | "expected `shared`, `station`, `command` or `reading`"
   bad_station     | "expected `station NAME windows COUNT`"
   bad_field       | "expected a name and a size, and then `= HEX` or nothing"
   bad_name        | "a name can't contain / or a control character"
@@ -17,24 +19,37 @@ pub table Problem | message: Str {
   no_station      | "a field needs a `station` line above it"
   station_repeats | "there's already a station with this name"
   field_repeats   | "this station already has a field with this name"
+  shared_repeats  | "there's already a shared command with this name"
+  shared_late     | "shared commands go above the first station"
+  shared_unknown  | "no shared command has this name, and a station's own needs a size"
+  shared_hidden   | "a shared command has this name, so leave out the size or choose another name"
+  shared_unused   | "no station takes this shared command"
 }
 
 pub data Mistake { line: Int, problem: Problem }
 
 type FieldSize = u32 where it >= 1
 
+data SharedCommand { id: CommandId, line: Int, is_taken: Bool = false }
+
 type Parser {
   plant: Plant = Plant {},
+  line: Int = 0,
+  shared_commands: Map<Text, SharedCommand> = Map(),
   station_names: Set<Text> = Set(),
   field_names: Set<Text> = Set(),  // Those of the current station.
   last_sample: u8 = 0,
 }
 
 pub fn parse(input: [u8]) -> Plant {
-  var parser = Parser {}, line = 0
+  var parser = Parser {}
   for bytes in (input.strip_prefix("\u{feff}") else input).split('\n') {
-    line += 1
-    parser.add_line(bytes) catch problem { fail Mistake { line, problem } }
+    parser.line += 1
+    parser.add_line(bytes) catch problem { fail Mistake { line: parser.line, problem } }
+  }
+
+  for _, command in parser.shared_commands {
+    if not command.is_taken { fail Mistake { line: command.line, problem: :shared_unused } }
   }
 
   take parser.plant
@@ -45,12 +60,23 @@ fn Parser.add_line(edit self, bytes: [u8]) {
   words = text.words().list()
   match words {
     [] => {}
+    ["shared", ..] => @add_shared(words[1..])
     ["station", name, "windows", count] => @add_station(name, count)
     ["station", ..] => fail Problem.bad_station
+    ["command", name] => @take_shared(name)
     ["command", ..] => @add_command(words[1..])
     ["reading", ..] => @add_reading(words[1..])
     else => fail Problem.unknown_line
   }
+}
+
+fn Parser.add_shared(edit self, words: [Str]) {
+  if not @plant.stations.is_empty() { fail Problem.shared_late }
+  command = @field(words)
+  if @shared_commands.has(command.name) { fail Problem.shared_repeats }
+
+  @shared_commands[command.name] = SharedCommand { id: @plant.commands.size, line: @line }
+  @plant.commands.push(command)
 }
 
 fn Parser.add_station(edit self, name: Str, count: Str) {
@@ -63,8 +89,18 @@ fn Parser.add_station(edit self, name: Str, count: Str) {
   @field_names = Set()
 }
 
+fn Parser.take_shared(edit self, name: Str) {
+  edit command = @shared_commands.get(name) else fail Problem.shared_unknown
+  command.is_taken = true
+  id = command.id
+  if not @field_names.add(name) { fail Problem.field_repeats }
+  @current_station().commands.push(id)
+}
+
 fn Parser.add_command(edit self, words: [Str]) {
   command = @station_field(words)
+  if @shared_commands.has(words[0]) { fail Problem.shared_hidden }
+
   id = @plant.commands.size
   @plant.commands.push(command)
   @current_station().commands.push(id)

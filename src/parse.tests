@@ -26,6 +26,20 @@ test "stations keep their order, and so do their fields" {
   }
 }
 
+test "stations that take a shared command list the same one" {
+  plant = parse("""
+    shared stop 1 = 01
+    station a windows 2
+      command speed 1
+      command stop
+    station b windows 2
+      command stop
+      command speed 1
+    """)
+  expect plant.commands.map(command => command.name) == ["stop", "a/speed", "b/speed"]
+  expect plant.stations[0].commands == [1, 0] and plant.stations[1].commands == [0, 2]
+}
+
 test "a missing value is made up by counting, and never has a zero" {
   plant = parse("station a windows 2\ncommand x 254\nreading y 3")
   expect plant.commands[0].value[..2] == [1, 2]
@@ -59,4 +73,19 @@ test "each mistake is reported with its line" {
   expect_problem("station a windows 1", :station_repeats)
   expect_problem("command x 1\n{each("command", "reading")} x 1", :field_repeats)
   expect parse("reading x 1") fails Mistake { line: 1, problem: :no_station }
+}
+
+test "each mistake with a shared command is reported with its line" {
+  start = "shared stop 1\nstation a windows 2\ncommand stop\n"
+  expect parse("shared stop 2\n{start}") fails Mistake { line: 2, problem: :shared_repeats }
+  expect parse("\nshared go 1\n{start}") fails Mistake { line: 2, problem: :shared_unused }
+  expect parse("{start}shared go 1") fails Mistake { line: 4, problem: :shared_late }
+  expect parse("{start}command go") fails Mistake { line: 4, problem: :shared_unknown }
+  expect parse("{start}command stop") fails Mistake { line: 4, problem: :field_repeats }
+  expect parse("{start}station b windows 1\ncommand stop 1") fails Mistake {
+    line: 5,
+    problem: :shared_hidden,
+  }
+
+  expect parse("shared stop 1\ncommand stop") fails Mistake { line: 2, problem: :no_station }
 }
