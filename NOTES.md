@@ -26,3 +26,5 @@
 - In the trace's rows, a value of more than 16 bytes is cut short with `...`. The dumps have it whole.
 - A shared command that no station takes is a mistake, and so is a station's own command that has a
   shared one's name.
+- A station that can't spare a window for every shared command shares the runs with the most bytes
+  first. This is a heuristic, so another choice may sometimes give a shorter message.

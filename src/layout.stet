@@ -10,12 +10,9 @@
 //
 // The free bytes are always in one piece, so none is lost to fragmentation, and a station's
 // readings never need more than one window.
+import ./command_stack { CommandStack }
 import ./plant { CommandId, Plant, Station, total_size }
-
-// A run of the message's bytes.
-pub data Window { offset: Int, size: Int }
-
-pub fn Window.end(self) -> Int { @offset + @size }
+import ./window { Window }
 
 // A station's windows. Its command windows, one after another, fill its command memory.
 pub data WindowTable { commands: List<Window>, readings: Window? }
@@ -33,25 +30,21 @@ pub data TooFewWindows { station: Text, needed: Int, supported: Int }
 pub fn plan(plant: Plant) -> Layout {
   for station in plant.stations { check_windows(station) }
 
-  var commands = List<CommandId>(), commands_size = 0, size = 0
+  var stack = CommandStack.new(), size = 0
   var tables = List.filled(plant.stations.size, WindowTable { commands: [], readings: none })
   var readings_size = plant.stations.sum(station => total_size(station.readings))
   for at, station in reverse plant.stations {
-    if not station.commands.is_empty() {
-      window = Window { offset: commands_size, size: plant.command_size(station.commands) }
-      tables[at].commands.push(window)
-      commands.extend(station.commands)
-      commands_size = window.end()
-    }
+    max_windows = station.max_windows - Int(not station.readings.is_empty())
+    tables[at].commands = stack.add_station(plant, station.commands, max_windows)
 
     // At this station, the message has to hold its commands and those of the later stations, as
     // well as its readings and those of the earlier ones.
-    size = max(size, commands_size + readings_size)
+    size = max(size, stack.size() + readings_size)
     readings_size -= total_size(station.readings)
   }
 
   place_readings(plant.stations, size, edit tables)
-  Layout { size, commands, tables }
+  Layout { size, commands: stack.ids, tables }
 }
 
 // A window maps in one direction, so a station needs one for each kind of field that it has.

@@ -75,9 +75,39 @@ fn shortest_possible(plant: Plant) -> Int {
   shortest
 }
 
-test "the message is as short as any could be" (stations: List<StationShape>) {
-  plant = sample_plant(stations)
+test "with windows to spare, the message is as short as any could be" (
+  stations: List<StationShape>,
+) {
+  var plant = sample_plant(stations)
+  for edit station in plant.stations { station.max_windows += station.commands.size }
   expect plan(plant).size == shortest_possible(plant)
+}
+
+test "however few the windows, only commands that are sent again make the message longer" (
+  stations: List<StationShape>,
+) {
+  plant = sample_plant(stations)
+  layout = plan(plant)
+  sent_again = plant.command_size(layout.commands) - total_size(plant.commands)
+  expect 0 <= layout.size - shortest_possible(plant) <= sent_again
+  expect layout.size <= plant.size_without_reuse()
+}
+
+test "a shared command stays in the message until its last reader" {
+  layout = plan(parse("""
+    shared stop 2
+    station a windows 1
+      command stop
+    station b windows 1
+      reading early 2
+    station c windows 1
+      command stop
+    station d windows 1
+      reading late 2
+    """))
+  expect layout.size == 4 and layout.commands == [0]
+  expect layout.tables[1].readings == Window { offset: 2, size: 2 }
+  expect layout.tables[3].readings == Window { offset: 0, size: 2 }
 }
 
 test "no station gets more windows than it supports" (stations: List<StationShape>) {

@@ -1,7 +1,8 @@
 // Simulates one pass of the message. Like the real ones, a station here knows nothing of fields,
 // and only copies bytes through its windows.
-import ./layout { Layout, Window }
+import ./layout { Layout }
 import ./plant { Field, Plant }
+import ./window { Window }
 
 pub data Pass {
   sent: List<u8>,

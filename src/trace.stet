@@ -1,9 +1,10 @@
 // Writes a simulated pass out for people to read, with each field's offset in the message.
 import codec
-import ./layout { Layout, Window }
+import ./layout { Layout }
 import ./pass { Pass }
 import ./plant { Field, Plant }
 import ./report { indented_table }
+import ./window { Window }
 
 const dump_row_size = 20   // A round number, since the offsets are decimal.
 const max_shown_size = 16  // A longer value is cut short in a table, but is whole in the dumps.
