@@ -5,7 +5,17 @@ import ./plant { Plant, Station }
 
 pub fn summary(plant: Plant, layout: Layout) -> Text {
   without_reuse = plant.size_without_reuse().with_commas()
-  "Message: {layout.size.with_noun("byte")} ({without_reuse} with no reuse)\n"
+  var text = "Message: {layout.size.with_noun("byte")} ({without_reuse} with no reuse)\n"
+
+  var times_sent = List.filled(plant.commands.size, 0)
+  for id in layout.commands { times_sent[id] += 1 }
+  for id, times in times_sent {
+    if times > 1 {
+      text.add("  {plant.commands[id].name} is sent {times.with_commas()} times, to save windows\n")
+    }
+  }
+
+  text
 }
 
 pub fn window_tables(plant: Plant, layout: Layout) -> Text {

@@ -1,0 +1,40 @@
+import ./layout { plan }
+import ./parse { parse }
+
+fn plant_with_windows(count: Int) -> Plant {
+  parse("""
+    shared stop 1
+    station a windows {count}
+      command speed 2
+      command stop
+    station b windows 1
+      command stop
+    station coupler windows 0
+    """)
+}
+
+test "the summary names a command that's sent more than once" {
+  tight = plant_with_windows(1)
+  expect summary(tight, plan(tight))
+    == "Message: 4 bytes (4 with no reuse)\n  stop is sent 2 times, to save windows\n"
+
+  roomy = plant_with_windows(2)
+  expect summary(roomy, plan(roomy)) == "Message: 3 bytes (4 with no reuse)\n"
+}
+
+test "a station's command windows follow each other in its memory" {
+  plant = plant_with_windows(3)
+  expect window_tables(plant, plan(plant)) == """
+
+    Window tables
+      a uses 2 of 3 windows
+        maps      offset  size  local
+        commands       1     2      0
+        commands       0     1      2
+      b uses 1 of 1 window
+        maps      offset  size  local
+        commands       0     1      0
+      coupler uses 0 of 0 windows
+
+    """
+}
