@@ -89,3 +89,15 @@ test "each mistake with a shared command is reported with its line" {
 
   expect parse("shared stop 1\ncommand stop") fails Mistake { line: 2, problem: :no_station }
 }
+
+test "a damaged file is read or refused, and never causes a panic" (position: u16, new_byte: u8?) {
+  var input =
+    copy "shared s 1 = 00\nstation a windows 2 # b\ncommand s\ncommand c 2\nreading r 1".bytes
+  at = Int(position) % input.size
+  if new_byte is some(byte) { input[at] = byte } else { input.truncate(at) }
+
+  _ = parse(input) catch mistake {
+    expect 1 <= mistake.line <= input.count(byte => byte == '\n') + 1
+    return
+  }
+}
