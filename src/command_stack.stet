@@ -3,7 +3,10 @@
 // Stations are added last first. A shared command is therefore pushed by its last reader, and stays
 // in the message until then, so an earlier station can point a window at the same bytes. If that
 // station has no window to spare, the command is pushed again, among its own.
+part proofs/command_stack
+
 import ./plant { CommandId, Plant }
+import ./rules { command_bytes, covered, delivers, fits }
 import ./window { Window }
 
 pub type CommandStack {
@@ -19,6 +22,14 @@ pub type CommandStack {
 // Some neighbors in a list of commands.
 data Run { start: Size, count: Size }
 
+// The bytes that the stack takes up in the message.
+pub spec fn CommandStack.bytes(self, plant: Plant) -> [u8] { command_bytes(plant, @ids) }
+
+pub spec fn CommandStack.has_true_offsets(self, plant: Plant) -> Bool {
+  @offsets.size == @ids.size + 1
+    and every i in 0..=@ids.size { @offsets[i] == command_bytes(plant, @ids[..i]).size }
+}
+
 pub fn CommandStack.new() -> CommandStack { CommandStack {} }
 
 pub fn CommandStack.size(self) -> Int { @offsets[@ids.size] }
@@ -30,18 +41,52 @@ pub fn CommandStack.add_station(
   wanted: [CommandId],
   max_windows: Int,
 ) -> List<Window> {
+  proved require @has_true_offsets(plant), wanted.is_empty() or max_windows >= 1
+  claim @has_true_offsets(plant) and (old @ids).is_prefix_of(@ids)
+  claim @bytes(plant).size <= (old self).bytes(plant).size + command_bytes(plant, wanted).size
+  claim delivers(@bytes(plant), result, command_bytes(plant, wanted))
+  claim result.size <= max(max_windows, 0)
+
   if wanted.is_empty() { return [] }
 
   cuts = choose_cuts(wanted.size, @runs_to_share(plant, wanted), max_windows - 1)
   var windows = List<Window>(), start = 0
   for at, is_cut in cuts {
+    invariant 0 <= start <= at and windows.size == cuts[..at].count_of(true)
+    invariant @has_true_offsets(plant) and (old @ids).is_prefix_of(@ids)
+    invariant @bytes(plant).size
+      <= (old self).bytes(plant).size + command_bytes(plant, wanted[..start]).size
+    invariant delivers(@bytes(plant), windows, command_bytes(plant, wanted[..start]))
+
     if is_cut {
+      spec earlier = @ids
+      spec earlier_windows = windows
       windows.push(@add_window(plant, wanted[start..at + 1]))
+      proof one_more_window(
+        plant,
+        earlier,
+        @ids,
+        earlier_windows,
+        windows[windows.size - 1],
+        wanted[..at + 1],
+        start,
+      )
       start = at + 1
     }
   }
 
+  spec earlier = @ids
+  spec earlier_windows = windows
   windows.push(@add_window(plant, wanted[start..]))
+  proof one_more_window(
+    plant,
+    earlier,
+    @ids,
+    earlier_windows,
+    windows[windows.size - 1],
+    wanted,
+    start,
+  )
   windows
 }
 
@@ -65,8 +110,14 @@ fn CommandStack.runs_to_share(self, plant: Plant, wanted: [CommandId]) -> List<R
 // Splits a station's commands so that each run has a window to itself, as far as `max_cuts` allows.
 // The result says, for each command but the last, whether a window ends after it.
 fn choose_cuts(command_count: Int, runs: [Run], max_cuts: Int) -> List<Bool> {
+  claim result.size == command_count - 1
+  claim result.count_of(true) <= max(max_cuts, 0)
+
   var cuts = List.filled(command_count - 1, false), spare = max_cuts
   for run in runs {
+    invariant cuts.size == command_count - 1 and cuts.count_of(true) + spare <= max_cuts
+    invariant spare >= min(max_cuts, 0)
+
     before = run.start - 1
     after = before + run.count
     cuts_before = cuts.get(before) == false
@@ -84,10 +135,26 @@ fn choose_cuts(command_count: Int, runs: [Run], max_cuts: Int) -> List<Bool> {
 
 // Returns one window that holds all of `wanted`, and pushes whatever that takes.
 fn CommandStack.add_window(edit self, plant: Plant, wanted: [CommandId]) -> Window {
+  proved require @has_true_offsets(plant)
+  claim @has_true_offsets(plant) and (old @ids).is_prefix_of(@ids)
+  claim @bytes(plant).size <= (old self).bytes(plant).size + command_bytes(plant, wanted).size
+  claim fits(result, @bytes(plant).size)
+    and covered(@bytes(plant), result) == command_bytes(plant, wanted)
+
   found = @find_copy(wanted)
   is_usable = found.count == wanted.size or @is_on_top(found)
   reused = if is_usable { found } else { Run { start: @ids.size, count: 0 } }
-  for id in wanted[reused.count..] { @push(plant, id) }
+  missing = wanted[reused.count..]
+  for at, id in missing {
+    invariant @has_true_offsets(plant) and @ids == old @ids + missing[..at]
+
+    @push(plant, id)
+  }
+
+  prove @ids[reused.start..reused.start + wanted.size] == wanted
+  proof bytes_of_run(plant, @ids, reused.start, reused.start + wanted.size)
+  proof split_bytes(plant, @ids, (old @ids).size)
+  proof split_bytes(plant, wanted, reused.count)
 
   offset = @offsets[reused.start]
   Window { offset, size: @offsets[reused.start + wanted.size] - offset }
@@ -95,6 +162,12 @@ fn CommandStack.add_window(edit self, plant: Plant, wanted: [CommandId]) -> Wind
 
 // Returns a run of the stack that `wanted` starts with. It's empty if the first command is new.
 fn CommandStack.find_copy(self, wanted: [CommandId]) -> Run {
+  claim result.count <= wanted.size and wanted.size > 0
+  claim if result.count > 0 {
+    result.start + result.count <= @ids.size
+      and @ids[result.start..result.start + result.count] == wanted[..result.count]
+  }
+
   pair = if wanted is [first, second, ..] { @pair_at.get((first, second)) } else { none }
   start = pair else @single_at.get(wanted[0]) else @ids.size
 
@@ -106,6 +179,9 @@ fn CommandStack.find_copy(self, wanted: [CommandId]) -> Run {
 fn CommandStack.is_on_top(self, run: Run) -> Bool { run.start + run.count == @ids.size }
 
 fn CommandStack.push(edit self, plant: Plant, id: CommandId) {
+  proved require @has_true_offsets(plant)
+  claim @has_true_offsets(plant) and @ids == old @ids + [id]
+
   if @ids.last() is some(below) { @pair_at[(below, id)] = @ids.size - 1 }
   @single_at[id] = @ids.size
   @offsets.push(@size() + plant.commands[id].value.size)
