@@ -10,8 +10,14 @@
 //
 // The free bytes are always in one piece, so none is lost to fragmentation, and a station's
 // readings never need more than one window.
-import ./command_stack { CommandStack }
+part proofs/layout
+
+import ./command_stack { CommandStack, still_delivers }
 import ./plant { CommandId, Plant, Station, total_size }
+import ./rules {
+  command_bytes, delivers, fewest_windows, has_room, is_safe, listed_commands, listed_readings,
+  peak_use, reading_bytes, spares_commands, spares_readings, windows_used,
+}
 import ./window { Window }
 
 // A station's windows. Its command windows, one after another, fill its command memory.
@@ -28,14 +34,70 @@ pub data Layout {
 pub data TooFewWindows { station: Text, needed: Int, supported: Int }
 
 pub fn plan(plant: Plant) -> Layout {
+  // A plant is only refused if no layout could serve it.
+  claim fails == any station in plant.stations { station.max_windows < fewest_windows(station) }
+  claim if succeeds { is_safe(plant, result) }
+
+  // No station gets more windows than it supports.
+  claim if succeeds {
+    every i, station in plant.stations { windows_used(result.tables[i]) <= station.max_windows }
+  }
+
+  // The message is never longer than it would be with no reuse, or than its busiest station needs.
+  claim if succeeds {
+    result.size <= listed_commands(plant, plant.stations) + listed_readings(plant.stations)
+  }
+
+  claim if succeeds { result.size <= peak_use(plant, 0) }
+
   for station in plant.stations { check_windows(station) }
 
   var stack = CommandStack.new(), size = 0
   var tables = List.filled(plant.stations.size, WindowTable { commands: [], readings: none })
   var readings_size = plant.stations.sum(station => total_size(station.readings))
   for at, station in reverse plant.stations {
+    invariant tables.size == plant.stations.size and stack.has_true_offsets(plant)
+    invariant readings_size == listed_readings(plant.stations[..at])
+    invariant stack.bytes(plant).size <= listed_commands(plant, plant.stations[at..])
+    invariant stack.bytes(plant).size <= size <= peak_use(plant, at)
+    invariant at == plant.stations.size or listed_readings(plant.stations) <= size
+    invariant every table in tables { table.readings is none }
+    invariant every i in at..tables.size {
+      delivers(
+        stack.bytes(plant),
+        tables[i].commands,
+        command_bytes(plant, plant.stations[i].commands),
+      )
+    }
+
+    invariant every i in at..tables.size {
+      reads_below(tables[i], size - listed_readings(plant.stations[..i + 1]))
+    }
+
+    invariant every i in at..tables.size {
+      tables[i].commands.size + min(plant.stations[i].readings.size, 1)
+        <= plant.stations[i].max_windows
+    }
+
+    spec earlier = stack.ids
+    proof one_more_station(plant, plant.stations, at)
     max_windows = station.max_windows - Int(not station.readings.is_empty())
     tables[at].commands = stack.add_station(plant, station.commands, max_windows)
+    prove every i in at + 1..tables.size {
+      delivers(
+        stack.bytes(plant),
+        tables[i].commands,
+        command_bytes(plant, plant.stations[i].commands),
+      )
+    } by {
+      still_delivers(
+        plant,
+        earlier,
+        stack.ids,
+        tables[i].commands,
+        command_bytes(plant, plant.stations[i].commands),
+      )
+    }
 
     // At this station, the message has to hold its commands and those of the later stations, as
     // well as its readings and those of the earlier ones.
@@ -44,6 +106,8 @@ pub fn plan(plant: Plant) -> Layout {
   }
 
   place_readings(plant.stations, size, edit tables)
+  proof stacks_are_apart(plant, tables, size)
+  proof peak_is_within_total(plant, 0)
   Layout { size, commands: stack.ids, tables }
 }
 
@@ -56,8 +120,18 @@ fn check_windows(station: Station) {
 }
 
 fn place_readings(stations: [Station], message_size: Int, edit tables: [WindowTable]) {
+  proved require tables.size == stations.size, every table in tables { table.readings is none }
+  claim every i, table in tables {
+    table.commands == (old tables)[i].commands and is_stacked(table, stations, i, message_size)
+  }
+
   var offset = message_size
   for at, station in stations {
+    invariant offset == message_size - listed_readings(stations[..at])
+    invariant every i, table in tables { table.commands == (old tables)[i].commands }
+    invariant every i in 0..at { is_stacked(tables[i], stations, i, message_size) }
+    invariant every i in at..tables.size { tables[i].readings is none }
+
     if station.readings.is_empty() { continue }
     size = total_size(station.readings)
     offset -= size

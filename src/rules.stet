@@ -1,5 +1,6 @@
 // The terms that the claims use. Nothing here is built, and nothing here calls the code it judges.
-import ./plant { CommandId, Field, Plant }
+import ./layout { Layout, WindowTable }
+import ./plant { CommandId, Field, Plant, Station }
 import ./window { Window }
 
 spec fn value_of(plant: Plant, id: CommandId) -> [u8] {
@@ -25,4 +26,82 @@ pub spec fn covered(message: [u8], window: Window) -> [u8] {
 pub spec fn delivers(message: [u8], windows: [Window], memory: [u8]) -> Bool {
   (every window in windows { fits(window, message.size) })
     and windows.flat_map(window => covered(message, window)) == memory
+}
+
+pub spec fn are_apart(a: Window, b: Window) -> Bool {
+  a.offset + a.size <= b.offset or b.offset + b.size <= a.offset
+}
+
+// Whether the table has a window of the right size for the readings, if there are any.
+pub spec fn has_room(table: WindowTable, readings: [Field], message_size: Int) -> Bool {
+  if table.readings is some(window) {
+    fits(window, message_size) and window.size == reading_bytes(readings).size
+  } else {
+    readings.size == 0
+  }
+}
+
+// Whether the writer's readings stay clear of the reader's commands.
+pub spec fn spares_commands(writer: WindowTable, reader: WindowTable) -> Bool {
+  if writer.readings is some(written) {
+    every window in reader.commands { are_apart(written, window) }
+  } else {
+    true
+  }
+}
+
+pub spec fn spares_readings(writer: WindowTable, earlier: WindowTable) -> Bool {
+  if writer.readings is some(written) and earlier.readings is some(window) {
+    are_apart(written, window)
+  } else {
+    true
+  }
+}
+
+// Whether every field has its place, and no station writes on bytes that it, a later station or the
+// controller needs.
+pub spec fn is_safe(plant: Plant, layout: Layout) -> Bool {
+  sent = command_bytes(plant, layout.commands)
+  tables = layout.tables
+  tables.size == plant.stations.size
+    and sent.size <= layout.size
+    and (every i, station in plant.stations {
+      delivers(sent, tables[i].commands, command_bytes(plant, station.commands))
+    })
+    and (every i, station in plant.stations { has_room(tables[i], station.readings, layout.size) })
+    and (every i in 0..tables.size {
+      every j in i..tables.size { spares_commands(tables[i], tables[j]) }
+    })
+    and (every i in 0..tables.size {
+      every j in 0..i { spares_readings(tables[i], tables[j]) }
+    })
+}
+
+pub spec fn windows_used(table: WindowTable) -> Int {
+  table.commands.size + if table.readings is none { 0 } else { 1 }
+}
+
+// One for each direction that the station uses. No layout could do with fewer.
+pub spec fn fewest_windows(station: Station) -> Int {
+  min(station.commands.size, 1) + min(station.readings.size, 1)
+}
+
+// The bytes on these stations' lists of commands. A shared command counts on each list that has it.
+pub spec fn listed_commands(plant: Plant, stations: [Station]) -> Int {
+  stations.sum(station => command_bytes(plant, station.commands).size)
+}
+
+pub spec fn listed_readings(stations: [Station]) -> Int {
+  stations.sum(station => reading_bytes(station.readings).size)
+}
+
+// The most that's in use at one station, from `first` on: its commands and those of later stations,
+// and its readings and those of earlier ones.
+pub spec fn peak_use(plant: Plant, first: Int) -> Int {
+  decreases plant.stations.size - first
+
+  if not 0 <= first < plant.stations.size { return 0 }
+  in_use =
+    listed_commands(plant, plant.stations[first..]) + listed_readings(plant.stations[..first + 1])
+  max(in_use, peak_use(plant, first + 1))
 }
