@@ -20,6 +20,7 @@ test "a pass, worked by hand" {
   }
 }
 
+// The program can never pass such a layout. This shows that the simulation would expose one.
 test "a layout that overwrites a command too early shows in the pass" {
   plant = parse(two_stations)
   var layout = plan(plant)

@@ -105,3 +105,12 @@ pub spec fn peak_use(plant: Plant, first: Int) -> Int {
     listed_commands(plant, plant.stations[first..]) + listed_readings(plant.stations[..first + 1])
   max(in_use, peak_use(plant, first + 1))
 }
+
+// Whether the controller finds these readings in the message, where the table says they are.
+pub spec fn carries(message: [u8], table: WindowTable, readings: [Field]) -> Bool {
+  if table.readings is some(window) {
+    fits(window, message.size) and covered(message, window) == reading_bytes(readings)
+  } else {
+    readings.size == 0
+  }
+}
