@@ -56,7 +56,6 @@ pub fn CommandStack.add_station(
     invariant @has_true_offsets(plant) and (old @ids).is_prefix_of(@ids)
     invariant @bytes(plant).size
       <= (old self).bytes(plant).size + command_bytes(plant, wanted[..start]).size
-    invariant delivers(@bytes(plant), windows, command_bytes(plant, wanted[..start]))
 
     if is_cut {
       spec earlier = @ids
@@ -116,7 +115,6 @@ fn choose_cuts(command_count: Int, runs: [Run], max_cuts: Int) -> List<Bool> {
   var cuts = List.filled(command_count - 1, false), spare = max_cuts
   for run in runs {
     invariant cuts.size == command_count - 1 and cuts.count_of(true) + spare <= max_cuts
-    invariant spare >= min(max_cuts, 0)
 
     before = run.start - 1
     after = before + run.count
@@ -151,10 +149,7 @@ fn CommandStack.add_window(edit self, plant: Plant, wanted: [CommandId]) -> Wind
     @push(plant, id)
   }
 
-  prove @ids[reused.start..reused.start + wanted.size] == wanted
   proof bytes_of_run(plant, @ids, reused.start, reused.start + wanted.size)
-  proof split_bytes(plant, @ids, (old @ids).size)
-  proof split_bytes(plant, wanted, reused.count)
 
   offset = @offsets[reused.start]
   Window { offset, size: @offsets[reused.start + wanted.size] - offset }

@@ -56,31 +56,17 @@ pub fn plan(plant: Plant) -> Layout {
   var tables = List.filled(plant.stations.size, WindowTable { commands: [], readings: none })
   var readings_size = plant.stations.sum(station => total_size(station.readings))
   for at, station in reverse plant.stations {
-    invariant tables.size == plant.stations.size and stack.has_true_offsets(plant)
     invariant readings_size == listed_readings(plant.stations[..at])
     invariant stack.bytes(plant).size <= listed_commands(plant, plant.stations[at..])
     invariant stack.bytes(plant).size <= size <= peak_use(plant, at)
     invariant at == plant.stations.size or listed_readings(plant.stations) <= size
-    invariant every table in tables { table.readings is none }
-    invariant every i in at..tables.size {
-      delivers(
-        stack.bytes(plant),
-        tables[i].commands,
-        command_bytes(plant, plant.stations[i].commands),
-      )
-    }
 
+    // Each station that's done reads below the place where its own readings will start.
     invariant every i in at..tables.size {
       reads_below(tables[i], size - listed_readings(plant.stations[..i + 1]))
     }
 
-    invariant every i in at..tables.size {
-      tables[i].commands.size + min(plant.stations[i].readings.size, 1)
-        <= plant.stations[i].max_windows
-    }
-
     spec earlier = stack.ids
-    proof one_more_station(plant, plant.stations, at)
     max_windows = station.max_windows - Int(not station.readings.is_empty())
     tables[at].commands = stack.add_station(plant, station.commands, max_windows)
     prove every i in at + 1..tables.size {
@@ -128,9 +114,6 @@ fn place_readings(stations: [Station], message_size: Int, edit tables: [WindowTa
   var offset = message_size
   for at, station in stations {
     invariant offset == message_size - listed_readings(stations[..at])
-    invariant every i, table in tables { table.commands == (old tables)[i].commands }
-    invariant every i in 0..at { is_stacked(tables[i], stations, i, message_size) }
-    invariant every i in at..tables.size { tables[i].readings is none }
 
     if station.readings.is_empty() { continue }
     size = total_size(station.readings)

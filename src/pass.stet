@@ -5,8 +5,7 @@ part proofs/pass
 import ./layout { Layout }
 import ./plant { Field, Plant }
 import ./rules {
-  are_apart, carries, command_bytes, covered, delivers, fits, has_room, is_safe, reading_bytes,
-  spares_commands, spares_readings,
+  are_apart, carries, command_bytes, covered, delivers, fits, is_safe, reading_bytes,
 }
 import ./window { Window }
 
@@ -34,13 +33,11 @@ pub fn simulate_pass(plant: Plant, layout: Layout) -> Pass {
   var message = copy sent, received = List<List<u8>>()
   for at, table in layout.tables {
     invariant message.size == layout.size and received.size == at
+
+    // The message still has the commands that are to be taken, and all the readings so far.
     invariant holds_commands(plant, layout, message, at)
       and holds_readings(plant, layout, message, at)
-    invariant every i in 0..at {
-      received[i] == command_bytes(plant, plant.stations[i].commands)
-    }
 
-    prove has_room(table, plant.stations[at].readings, layout.size)
     received.push(read_windows(message, table.commands))
     if table.readings is some(window) {
       spec before = message

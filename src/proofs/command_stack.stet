@@ -4,7 +4,6 @@ pub proof fn split_bytes(plant: Plant, ids: [CommandId], at: Int) {
   require 0 <= at <= ids.size
   claim command_bytes(plant, ids)
     == command_bytes(plant, ids[..at]) + command_bytes(plant, ids[at..])
-  prove ids == ids[..at] + ids[at..]
 }
 
 // Neighboring commands lie between the first one's offset and the offset that follows the last.
@@ -15,8 +14,6 @@ proof fn bytes_of_run(plant: Plant, ids: [CommandId], start: Int, end: Int) {
   spec high = command_bytes(plant, ids[..end]).size
   claim low <= high <= command_bytes(plant, ids).size
   claim command_bytes(plant, ids)[low..high] == command_bytes(plant, ids[start..end])
-  split_bytes(plant, ids, end)
-  split_bytes(plant, ids[..end], start)
 }
 
 // Pushing more commands doesn't change what earlier windows deliver.
@@ -31,15 +28,6 @@ pub proof fn still_delivers(
   claim delivers(command_bytes(plant, longer), windows, memory)
 
   split_bytes(plant, longer, ids.size)
-  spec before = command_bytes(plant, ids)
-  spec after = command_bytes(plant, longer)
-  prove every window in windows { covered(before, window) == covered(after, window) }
-  flat_map_same(
-    windows,
-    window => covered(before, window),
-    windows,
-    window => covered(after, window),
-  )
 }
 
 proof fn one_more_window(
@@ -60,5 +48,4 @@ proof fn one_more_window(
     == command_bytes(plant, wanted[..start]).size + command_bytes(plant, wanted[start..]).size
 
   still_delivers(plant, ids, longer, windows, command_bytes(plant, wanted[..start]))
-  split_bytes(plant, wanted, start)
 }

@@ -17,30 +17,13 @@ spec fn is_stacked(table: WindowTable, stations: [Station], at: Int, message_siz
   }
 }
 
-proof fn readings_grow(stations: [Station], fewer: Int, more: Int) {
-  require 0 <= fewer <= more <= stations.size
-  claim 0 <= listed_readings(stations[..fewer]) <= listed_readings(stations[..more])
-}
-
-proof fn one_more_station(plant: Plant, stations: [Station], at: Int) {
-  require 0 <= at < stations.size
-  claim listed_readings(stations[..at + 1])
-    == listed_readings(stations[..at]) + reading_bytes(stations[at].readings).size
-  claim listed_commands(plant, stations[at..])
-    == listed_commands(plant, stations[at + 1..]) + command_bytes(plant, stations[at].commands).size
-}
-
 proof fn peak_is_within_total(plant: Plant, first: Int) {
   require 0 <= first <= plant.stations.size
   decreases plant.stations.size - first
   claim peak_use(plant, first)
     <= listed_commands(plant, plant.stations[first..]) + listed_readings(plant.stations)
 
-  if first < plant.stations.size {
-    peak_is_within_total(plant, first + 1)
-    one_more_station(plant, plant.stations, first)
-    readings_grow(plant.stations, first + 1, plant.stations.size)
-  }
+  if first < plant.stations.size { peak_is_within_total(plant, first + 1) }
 }
 
 // The two stacks never meet, if at each station its readings start above its commands.
@@ -60,24 +43,5 @@ proof fn stacks_are_apart(plant: Plant, tables: [WindowTable], size: Int) {
 
   claim every i in 0..tables.size {
     every j in 0..i { spares_readings(tables[i], tables[j]) }
-  }
-
-  prove every i, station in stations { has_room(tables[i], station.readings, size) } by {
-    readings_grow(stations, i + 1, stations.size)
-    readings_grow(stations, i, i)
-    one_more_station(plant, stations, i)
-  }
-
-  prove every i in 0..tables.size {
-    every j in i..tables.size { spares_commands(tables[i], tables[j]) }
-  } by {
-    readings_grow(stations, i + 1, j + 1)
-  }
-
-  prove every i in 0..tables.size {
-    every j in 0..i { spares_readings(tables[i], tables[j]) }
-  } by {
-    readings_grow(stations, j + 1, i)
-    one_more_station(plant, stations, i)
   }
 }

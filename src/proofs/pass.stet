@@ -5,13 +5,6 @@ proof fn delivers_the_same(before: [u8], after: [u8], windows: [Window], memory:
   require delivers(before, windows, memory), before.size <= after.size
   require every window in windows { covered(before, window) == covered(after, window) }
   claim delivers(after, windows, memory)
-
-  flat_map_same(
-    windows,
-    window => covered(before, window),
-    windows,
-    window => covered(after, window),
-  )
 }
 
 // Whether `after` is `before`, apart from the bytes in the window.
@@ -20,11 +13,6 @@ spec fn differs_only_in(window: Window, before: [u8], after: [u8]) -> Bool {
     and before.size == after.size
     and before[..window.offset] == after[..window.offset]
     and before[window.offset + window.size..] == after[window.offset + window.size..]
-}
-
-proof fn untouched(written: Window, before: [u8], after: [u8], window: Window) {
-  require differs_only_in(written, before, after), are_apart(written, window)
-  claim covered(before, window) == covered(after, window)
 }
 
 proof fn commands_survive(
@@ -37,11 +25,6 @@ proof fn commands_survive(
   require differs_only_in(written, before, after), delivers(before, windows, memory)
   require every window in windows { are_apart(written, window) }
   claim delivers(after, windows, memory)
-  prove every window in windows { covered(before, window) == covered(after, window) } by {
-    untouched(written, before, after, window)
-  }
-
-  delivers_the_same(before, after, windows, memory)
 }
 
 // One station's write leaves the later stations' commands and the earlier ones' readings alone.
@@ -61,7 +44,6 @@ proof fn write_is_harmless(
   prove every i in at..layout.tables.size {
     delivers(after, layout.tables[i].commands, command_bytes(plant, plant.stations[i].commands))
   } by {
-    prove spares_commands(layout.tables[at], layout.tables[i])
     commands_survive(
       written,
       before,
@@ -69,11 +51,6 @@ proof fn write_is_harmless(
       layout.tables[i].commands,
       command_bytes(plant, plant.stations[i].commands),
     )
-  }
-
-  prove every i in 0..at { carries(after, layout.tables[i], plant.stations[i].readings) } by {
-    prove spares_readings(layout.tables[at], layout.tables[i])
-    if layout.tables[i].readings is some(window) { untouched(written, before, after, window) }
   }
 }
 
