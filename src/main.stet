@@ -8,7 +8,7 @@ import ./layout { plan }
 import ./parse
 import ./pass { simulate_pass }
 import ./report
-import ./trace { pass_trace }
+import ./trace { write_trace }
 
 // Maps a plant's fields into one message. Reads standard input if there's no FILE.
 data Options { file: cli.FileOrDash? }
@@ -37,7 +37,7 @@ fn main() -> u8 {
   io.with_stdout(add => {
     add(report.summary(plant, layout))
     add(report.window_tables(plant, layout))
-    add(pass_trace(plant, layout, simulate_pass(plant, layout)))
+    write_trace(plant, layout, simulate_pass(plant, layout), add)
   }) catch e {
     return report_error(3, "the output is incomplete: {e}")
   }

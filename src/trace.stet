@@ -12,8 +12,11 @@ const max_shown_size = 16  // A longer value is cut short in a table, but is who
 // A field, and where it lies in the message.
 data Placed { name: Str, bytes: Window }
 
-pub fn pass_trace(plant: Plant, layout: Layout, pass: Pass) -> Text {
-  var text = "\nOne pass\n  The controller sends\n" + hex_dump(pass.sent)
+// The trace is many times the message's size, so it's passed to `add` in pieces.
+pub fn write_trace<E>(plant: Plant, layout: Layout, pass: Pass, add: fn([u8]) fails E) {
+  add("\nOne pass\n  The controller sends\n")
+  write_dump(pass.sent, add)
+
   sent = sent_commands(plant, layout)
   var returned_rows = List<List<Text>>()
   for at, station in plant.stations {
@@ -31,11 +34,12 @@ pub fn pass_trace(plant: Plant, layout: Layout, pass: Pass) -> Text {
       returned_rows.push(field_row("reads", reading, value))
     }
 
-    text.add("  At {station.name}\n{field_table(rows)}")
+    add("  At {station.name}\n{field_table(rows)}")
   }
 
-  text.add("  The controller gets back\n{hex_dump(pass.returned)}{field_table(returned_rows)}")
-  text
+  add("  The controller gets back\n")
+  write_dump(pass.returned, add)
+  add(field_table(returned_rows))
 }
 
 // The commands that leave the controller, in order of their offsets.
@@ -86,14 +90,12 @@ fn field_row(action: Str, field: Placed, value: [u8]) -> List<Text> {
 
 fn field_table(rows: [List<Text>]) -> Text { indented_table(rows, []) }
 
-fn hex_dump(message: [u8]) -> Text {
-  var text = ""
+fn write_dump<E>(message: [u8], add: fn([u8]) fails E) {
   offset_width = "{message.size}".size
   for offset in 0..message.size by dump_row_size {
-    text.add("    {"{offset}".pad_start(offset_width)}:")
-    for byte in message[offset..].first_items(dump_row_size) { text.add(" {byte.hex(2)}") }
-    text.push('\n')
+    var line = "    {"{offset}".pad_start(offset_width)}:"
+    for byte in message[offset..].first_items(dump_row_size) { line.add(" {byte.hex(2)}") }
+    line.push('\n')
+    add(line)
   }
-
-  text
 }

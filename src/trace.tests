@@ -2,6 +2,12 @@ import ./layout { plan }
 import ./parse { parse }
 import ./pass { simulate_pass }
 
+fn pass_trace(plant: Plant, layout: Layout, pass: Pass) -> Text {
+  var output = List<u8>()
+  write_trace(plant, layout, pass, piece => output.extend(piece))
+  output.utf8_lossy()
+}
+
 fn trace_of(text: Str) -> Text {
   plant = parse(text)
   layout = plan(plant)
