@@ -1,3 +1,91 @@
 # plant-image
 
-Maps a plant's sensor and actuator fields into one circulating message. SPEC.md has the brief.
+Maps a plant's sensor and actuator fields into one message that passes through a chain of stations.
+A station writes its readings over commands that earlier stations have finished with, so the message
+stays short. The command prints each station's window table, and traces one simulated pass.
+
+    stet build -o tmp/plant-image
+    tmp/plant-image examples/ore.plant
+
+It reads standard input if there's no file. It exits with 1 if the plant has a mistake or can't be
+mapped, 2 for a wrong argument or a file that can't be read, and 3 if the output can't be written.
+
+## Describing a plant
+
+List the stations in the order that the message visits them, and each one's fields in the order of
+its memory.
+
+    shared stop 1 = 00          # a command for several stations, listed before any station
+
+    station crusher windows 3   # how many windows it supports
+      command speed 2 = 01f4    # a name, a size in bytes and a value in hex
+      command stop              # with no size, this takes the shared command
+      reading load 1
+
+    station belt windows 2
+      command stop
+      reading weight 2 = 0abc
+
+Values are only for the simulated pass, and one that's left out is made up. A size is from 1 to
+4,294,967,295 bytes. A name is one word, with no `/` or `#`. That plant gives:
+
+    Message: 4 bytes (7 with no reuse)
+
+    Window tables
+      crusher uses 3 of 3 windows
+        maps      offset  size  local
+        commands       1     2      0
+        commands       0     1      2
+        readings       3     1      0
+      belt uses 2 of 2 windows
+        maps      offset  size  local
+        commands       0     1      0
+        readings       1     2      0
+
+    One pass
+      The controller sends
+        0: 00 01 f4 00
+      At crusher
+        takes   crusher/speed  at 1  01f4
+        takes   stop           at 0  00
+        writes  crusher/load   at 3  01
+      At belt
+        takes   stop         at 0  00
+        writes  belt/weight  at 1  0abc  over crusher/speed
+      The controller gets back
+        0: 00 0a bc 01
+        reads  crusher/load  at 3  01
+        reads  belt/weight   at 1  0abc
+
+A window maps `size` bytes at `offset` in the message to the offset `local` in the station's command
+memory, or from there in its reading memory. A station needs one window for its commands and one for
+its readings. It uses any others to reach shared commands, and if it has too few for that, the
+command is sent again and the summary says so.
+
+"With no reuse" is the length if every station had bytes of its own for each field that it lists.
+NOTES.md explains that choice, and src/layout.stet has a picture of the layout.
+
+## What's proved
+
+These hold for every plant and every value, in any run that doesn't panic or run out of memory.
+
+- In the simulated pass, every station receives exactly its own commands, so none is overwritten
+  before its last reader has seen it.
+- Every reading is intact in the message that returns, in its station's window.
+- No station gets more windows than it supports.
+- The message is never longer than it would be with no reuse. Nor is it longer than the most that's
+  in use at one station: the commands that it and later stations list, and the readings that it and
+  earlier ones write.
+- A plant that has been read is refused exactly when a station lacks a window for a direction that
+  it uses.
+
+## What's only tested
+
+- Reading the plant's file, and printing the tables and the trace. test/replay.py replays the printed
+  tables by itself, on random plants of up to 100,000 stations.
+- With windows to spare, each shared command is sent once, and the message is as short as any could
+  be. When windows are scarce, a heuristic chooses what to share, and may miss the shortest layout.
+- That the program doesn't panic. Indexes and sums that aren't proved safe are checked at run time.
+
+A plant of 100,000 stations and 1.2 million fields takes about a second and 300 MB. The simulated pass
+holds real bytes, so a large field takes three or four times its size in memory.
