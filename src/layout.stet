@@ -66,6 +66,12 @@ pub fn plan(plant: Plant) -> Layout {
       reads_below(tables[i], size - listed_readings(plant.stations[..i + 1]))
     }
 
+    // It also has a window left for those readings.
+    invariant every i in at..tables.size {
+      tables[i].commands.size + min(plant.stations[i].readings.size, 1)
+        <= plant.stations[i].max_windows
+    }
+
     spec earlier = stack.ids
     max_windows = station.max_windows - Int(not station.readings.is_empty())
     tables[at].commands = stack.add_station(plant, station.commands, max_windows)
