@@ -1,18 +1,29 @@
 #!/usr/bin/env python3
-"""Checks what the built program prints, on random plants of up to 100,000 stations.
+"""Checks every line that the built program prints, on random plants of up to 100,000 stations.
 
-This plays the controller and the stations from the printed tables alone. It fills the message with
-labels in place of bytes, so that a wrong byte can't pass by having the right value.
+This plays the stations from the printed tables, on the bytes of the first dump, and expects to end
+with the second. Each byte also has a label that says whose it is, so that a wrong one can't pass by
+having the right value.
 """
 import os
 import random
 import subprocess
-from collections import defaultdict, namedtuple
+from collections import Counter, defaultdict, deque, namedtuple
 
 Station = namedtuple("Station", "name max_windows commands readings")
 
+TINY_SIZES = [1, 2, 3, 4]
+# These fall on both sides of where a value is cut short, a dump wraps and a number gets a comma.
+MIXED_SIZES = TINY_SIZES * 3 + [15, 16, 17, 19, 20, 21, 255, 256, 999, 1000]
 
-def random_plant(rng, station_count, max_fields):
+seen = Counter()  # How often each of the rarer cases was checked.
+
+
+def fewest_windows(commands, readings):
+    return bool(commands) + bool(readings)
+
+
+def random_plant(rng, station_count, max_fields, sizes):
     """Returns the stations, and each field's value by its full name."""
     shared = [f"g{i}" for i in range(max_fields)]
     stations = []
@@ -23,11 +34,11 @@ def random_plant(rng, station_count, max_fields):
         if rng.random() < 0.7:
             rng.shuffle(commands)
         readings = [f"{name}/r{i}" for i in range(rng.randint(0, max_fields))]
-        spare = rng.choice([0, 0, 1, 2, max_fields])
-        stations.append(Station(name, bool(commands) + bool(readings) + spare, commands, readings))
+        windows = fewest_windows(commands, readings) + rng.choice([0, 0, 1, 2, max_fields])
+        stations.append(Station(name, windows, commands, readings))
 
     fields = dict.fromkeys(field for s in stations for field in s.commands + s.readings)
-    return stations, {field: rng.randbytes(rng.randint(1, 4)) for field in fields}
+    return stations, {field: rng.randbytes(rng.choice(sizes)) for field in fields}
 
 
 def plant_text(stations, values):
@@ -42,66 +53,185 @@ def plant_text(stations, values):
     return "\n".join(lines)
 
 
-def read_report(text):
-    """Returns the message's size, and the windows and trace rows under each station and action."""
-    rows = defaultdict(list)
-    for line in text.splitlines():
-        match line.split():
-            case ["Message:", number, *_]:
-                size = int(number.replace(",", ""))
-            case [station, "uses", *_] | ["At", station]:
-                pass
-            case ["commands" | "readings" as kind, *numbers]:
-                rows[station, kind].append(tuple(map(int, numbers)))
-            case ["takes" | "writes" as action, field, "at", offset, value, *_]:
-                rows[station, action].append((field, int(offset), bytes.fromhex(value)))
-            case ["reads", field, "at", offset, value]:
-                rows["controller", "reads"].append((field, int(offset), bytes.fromhex(value)))
-    return size, rows
+def run(stations, values):
+    text = plant_text(stations, values)
+    return subprocess.run(os.environ["PROGRAM"], input=text, text=True, capture_output=True)
+
+
+def counted(number, noun):
+    return f"{number:,} {noun}{'' if number == 1 else 's'}"
+
+
+class Report:
+    """The lines that are left to check, with each run of spaces made one."""
+
+    def __init__(self, text):
+        self.lines = deque(" ".join(line.split()) for line in text.splitlines())
+
+    def expect(self, *lines):
+        for line in lines:
+            found = self.lines.popleft()
+            assert found == line, f"expected {line!r}, but got {found!r}"
+
+    def lines_starting(self, prefix):
+        while self.lines and self.lines[0].startswith(prefix):
+            yield self.lines.popleft()
+
+    def summary(self, size_without_reuse):
+        """Returns the message's size, and the lines about commands that are sent again."""
+        size = int(self.lines[0].split()[1].replace(",", ""))
+        self.expect(f"Message: {counted(size, 'byte')} ({size_without_reuse:,} with no reuse)")
+        return size, list(iter(self.lines.popleft, ""))
+
+    def window_table(self, station, message_size):
+        """Returns the offset in the message of each byte of the station's two memories."""
+        heading = self.lines.popleft()
+        if station.commands or station.readings:
+            self.expect("maps offset size local")
+
+        memories, used = [], 0
+        for kind in "commands ", "readings ":
+            offsets = []
+            for line in self.lines_starting(kind):
+                offset, size, local = map(int, line.split()[1:])
+                assert local == len(offsets) and 0 <= offset < offset + size <= message_size, line
+                offsets += range(offset, offset + size)
+                used += 1
+            memories.append(offsets)
+
+        assert heading == f"{station.name} uses {used} of {counted(station.max_windows, 'window')}"
+        assert used <= station.max_windows, heading
+        return memories
+
+    def dump(self, size):
+        message = bytearray()
+        while len(message) < size:
+            offset, digits = self.lines.popleft().split(":")
+            assert int(offset) == len(message) and len(message) % 20 == 0, offset
+            message += bytes.fromhex(digits)
+        assert len(message) == size
+        return message
+
+    def expect_row(self, action, field, offset, value, overwritten=()):
+        shown = value.hex() if len(value) <= 16 else value[:16].hex() + "..."
+        note = " over " + ", ".join(overwritten) if overwritten else ""
+        self.expect(f"{action} {field} at {offset} {shown}{note}")
+        seen["a value that's cut short"] += len(value) > 16
+        seen["a reading over several commands"] += len(overwritten) > 1
+
+
+def place(fields, offsets, values):
+    """Splits a station's memory into its fields, and gives each one's start and end."""
+    placed, local = [], 0
+    for field in fields:
+        start, size = offsets[local], len(values[field])
+        assert offsets[local : local + size] == list(range(start, start + size)), field
+        placed.append((field, start, start + size))
+        local += size
+    assert local == len(offsets), fields
+    return placed
+
+
+def shortest_possible(stations, values):
+    """The most that's needed at one station, with each command counted once."""
+    needed, commands_size, shortest = set(), 0, 0
+    readings_size = sum(len(values[field]) for s in stations for field in s.readings)
+    for station in reversed(stations):
+        commands_size += sum(len(values[field]) for field in set(station.commands) - needed)
+        needed.update(station.commands)
+        shortest = max(shortest, commands_size + readings_size)
+        readings_size -= sum(len(values[field]) for field in station.readings)
+    return shortest
 
 
 def check(stations, values):
-    def labels(fields):
-        return [(field, i) for field in fields for i in range(len(values[field]))]
+    """Checks the whole report, and returns how many bytes longer the message is than it must be."""
+    result = run(stations, values)
+    assert (result.returncode, result.stderr) == (0, ""), result.stderr
+    report = Report(result.stdout)
 
-    def traced(name, action, fields):
-        found = rows[name, action]
-        assert [(f, value) for f, _, value in found] == [(f, values[f]) for f in fields], name
-        return [(offset, labels([field])) for field, offset, _ in found]
+    listed = sum(len(values[field]) for s in stations for field in s.commands + s.readings)
+    size, sent_again = report.summary(listed)
+    assert size <= listed
 
-    def mapped(windows):
-        """The offset in the message of each byte of a station's memory."""
-        offsets = []
-        for offset, window_size, local in windows:
-            assert local == len(offsets) and 0 <= offset < offset + window_size <= size
-            offsets += range(offset, offset + window_size)
-        return offsets
-
-    plant = plant_text(stations, values)
-    size, rows = read_report(subprocess.check_output(os.environ["PROGRAM"], input=plant, text=True))
-    assert size <= sum(len(values[field]) for s in stations for field in s.commands + s.readings)
-
-    message = [None] * size
+    report.expect("Window tables")
+    takes, writes = [], []
     for station in stations:
-        for offset, field in traced(station.name, "takes", station.commands):
-            message[offset : offset + len(field)] = field
+        commands, readings = report.window_table(station, size)
+        assert set(commands).isdisjoint(readings), station
+        takes.append(place(station.commands, commands, values))
+        writes.append(place(station.readings, readings, values))
 
-    for station in stations:
-        commands, readings = rows[station.name, "commands"], rows[station.name, "readings"]
-        assert len(commands) + len(readings) <= station.max_windows, station
-        assert [message[at] for at in mapped(commands)] == labels(station.commands), station
-        assert set(mapped(commands)).isdisjoint(mapped(readings)), station
-        for at, label in zip(mapped(readings), labels(station.readings), strict=True):
-            message[at] = label
-        for offset, field in traced(station.name, "writes", station.readings):
-            assert message[offset : offset + len(field)] == field, station
+    # A byte's label is its field, and where that copy of the field starts.
+    sent_labels, copies = [None] * size, defaultdict(set)
+    for placed in takes:
+        for field, start, end in placed:
+            sent_labels[start:end] = [(field, start)] * (end - start)
+            copies[field].add(start)
 
-    for offset, field in traced("controller", "reads", [f for s in stations for f in s.readings]):
-        assert message[offset : offset + len(field)] == field, field
+    repeats = [(field, len(copies[field])) for field in values if len(copies[field]) > 1]
+    assert sent_again == [f"{field} is sent {n:,} times, to save windows" for field, n in repeats]
+    seen["a command that's sent again"] += len(repeats)
+
+    report.expect("", "One pass", "The controller sends")
+    message, labels = report.dump(size), list(sent_labels)
+    assert not any(byte for byte, label in zip(message, labels) if label is None)
+
+    def expect_intact(action, placed):
+        for field, start, end in placed:
+            assert message[start:end] == values[field], field
+            assert labels[start:end] == [(field, start)] * (end - start), field
+            report.expect_row(action, field, start, values[field])
+
+    for station, taken, written in zip(stations, takes, writes):
+        report.expect(f"At {station.name}")
+        expect_intact("takes", taken)
+        for field, start, end in written:
+            overwritten = [label[0] for label in dict.fromkeys(sent_labels[start:end]) if label]
+            report.expect_row("writes", field, start, values[field], overwritten)
+            message[start:end], labels[start:end] = values[field], [(field, start)] * (end - start)
+
+    report.expect("The controller gets back")
+    assert report.dump(size) == message
+    for written in writes:
+        expect_intact("reads", written)
+    assert not report.lines, report.lines[0]
+
+    excess = size - shortest_possible(stations, values)
+    assert 0 <= excess <= sum((n - 1) * len(values[field]) for field, n in repeats)
+    return excess
+
+
+def check_with_spare_windows(stations, values):
+    roomy = [s._replace(max_windows=len(s.commands) + bool(s.readings)) for s in stations]
+    assert check(roomy, values) == 0
+
+
+def check_refusal(rng, stations, values):
+    """Leaves up to two stations short of a window, and expects the first of them to be named."""
+    stations = list(stations)
+    busy = [at for at, s in enumerate(stations) if s.commands or s.readings]
+    for at in sorted(rng.sample(busy, min(len(busy), 2)), reverse=True):
+        name, _, commands, readings = stations[at]
+        needed = fewest_windows(commands, readings)
+        supported = rng.randrange(needed)
+        stations[at] = Station(name, supported, commands, readings)
+
+        result = run(stations, values)
+        reason = f"station {name} needs {counted(needed, 'window')}, but supports {supported}"
+        assert (result.returncode, result.stdout) == (1, ""), reason
+        assert result.stderr == f"plant-image: {reason}\n", result.stderr
+        seen["a refusal"] += 1
 
 
 rng = random.Random(1)
-for _ in range(200):
-    check(*random_plant(rng, station_count=rng.randint(0, 12), max_fields=4))
-check(*random_plant(rng, station_count=100_000, max_fields=3))
-check(*random_plant(rng, station_count=4, max_fields=50_000))
+for sizes in [TINY_SIZES] * 200 + [MIXED_SIZES] * 100:
+    plant = random_plant(rng, station_count=rng.randint(0, 12), max_fields=4, sizes=sizes)
+    check(*plant)
+    check_with_spare_windows(*plant)
+    check_refusal(rng, *plant)
+assert len(seen) == 4 and min(seen.values()) >= 100, seen
+
+check(*random_plant(rng, station_count=6, max_fields=3, sizes=[1, 65_535, 65_536, 200_000]))
+check(*random_plant(rng, station_count=100_000, max_fields=3, sizes=TINY_SIZES))
+check(*random_plant(rng, station_count=4, max_fields=50_000, sizes=TINY_SIZES))
