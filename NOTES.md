@@ -28,3 +28,4 @@
   shared one's name.
 - A station that can't spare a window for every shared command shares the runs with the most bytes
   first. This is a heuristic, so another choice may sometimes give a shorter message.
+- A plant whose listed fields add up to 2^63 bytes or more is a mistake, reported at the file's end.

@@ -2,12 +2,12 @@ import ./plant { Field }
 
 // Each command is a letter, and has one byte, except that w has five.
 fn letters() -> Plant {
-  Plant {
-    commands: List.filled_by(128, id => Field {
-      name: "",
-      value: List.filled(if id == 'w' { 5 } else { 1 }, u8(id)),
-    }),
-  }
+  commands = List.filled_by(128, id => Field {
+    name: "",
+    value: List.filled(if id == 'w' { 5 } else { 1 }, u8(id)),
+  })
+
+  Plant.of(commands, []) else panic("a plant with no stations can't be too large")
 }
 
 // Adds the stations, which are listed last first, and returns the letters in the stack.

@@ -78,8 +78,13 @@ fn shortest_possible(plant: Plant) -> Int {
 test "with windows to spare, the message is as short as any could be" (
   stations: List<StationShape>,
 ) {
-  var plant = sample_plant(stations)
-  for edit station in plant.stations { station.max_windows += station.commands.size }
+  sample = sample_plant(stations)
+  roomy = sample.stations.map(station => Station {
+    ..station,
+    max_windows: station.max_windows + station.commands.size,
+  })
+
+  plant = Plant.of(sample.commands, roomy) else panic("its fields are the same")
   expect plan(plant).size == shortest_possible(plant)
 }
 
@@ -90,7 +95,7 @@ test "however few the windows, only commands that are sent again make the messag
   layout = plan(plant)
   sent_again = plant.command_size(layout.commands) - total_size(plant.commands)
   expect 0 <= layout.size - shortest_possible(plant) <= sent_again
-  expect layout.size <= plant.size_without_reuse()
+  expect layout.size <= plant.size_without_reuse
 }
 
 test "a shared command stays in the message until its last reader" {

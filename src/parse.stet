@@ -7,6 +7,7 @@
 //   reading NAME SIZE [= HEX]
 import codec
 import ./plant { CommandId, Field, Plant, Station }
+import ./rules { is_command_list }
 
 pub table Problem | message: Str {
   not_utf8        | "the line isn't UTF-8"
@@ -24,6 +25,7 @@ pub table Problem | message: Str {
   shared_unknown  | "no shared command has this name, and a station's own needs a size"
   shared_hidden   | "a shared command has this name, so leave out the size or choose another name"
   shared_unused   | "no station takes this shared command"
+  too_large       | "the fields add up to 2^63 bytes or more"
 }
 
 pub data Mistake { line: Int, problem: Problem }
@@ -33,13 +35,25 @@ type FieldSize = u32 where it >= 1
 data SharedCommand { id: CommandId, line: Int, is_taken: Bool = false }
 
 type Parser {
-  plant: Plant = Plant {},
+  commands: List<Field> = [],
+  stations: List<Station> = [],
   line: Int = 0,
   shared_commands: Map<Text, SharedCommand> = Map(),
   station_names: Set<Text> = Set(),
   field_names: Set<Text> = Set(),  // Those of the current station.
   last_sample: u8 = 0,
 }
+  claim every station in @stations { is_command_list(station.commands, @commands.size) }
+  claim every name, command in @shared_commands {
+    command.id < @commands.size and @commands[command.id].name == name
+  }
+
+  // This is how a station is kept from taking a shared command twice.
+  claim if @stations.last() is some(station) {
+    every name, command in @shared_commands {
+      if station.commands.has(command.id) { @field_names.has(name) }
+    }
+  }
 
 pub fn parse(input: [u8]) -> Plant {
   var parser = Parser {}
@@ -52,7 +66,8 @@ pub fn parse(input: [u8]) -> Plant {
     if not command.is_taken { fail Mistake { line: command.line, problem: :shared_unused } }
   }
 
-  take parser.plant
+  Parser { commands, stations, line, .. } = take parser
+  Plant.of(commands, stations) else fail Mistake { line, problem: :too_large }
 }
 
 fn Parser.add_line(edit self, bytes: [u8]) {
@@ -71,12 +86,12 @@ fn Parser.add_line(edit self, bytes: [u8]) {
 }
 
 fn Parser.add_shared(edit self, words: [Str]) {
-  if not @plant.stations.is_empty() { fail Problem.shared_late }
+  if not @stations.is_empty() { fail Problem.shared_late }
   command = @field(words)
   if @shared_commands.has(command.name) { fail Problem.shared_repeats }
 
-  @shared_commands[command.name] = SharedCommand { id: @plant.commands.size, line: @line }
-  @plant.commands.push(command)
+  @shared_commands[command.name] = SharedCommand { id: @commands.size, line: @line }
+  @commands.push(command)
 }
 
 fn Parser.add_station(edit self, name: Str, count: Str) {
@@ -85,7 +100,7 @@ fn Parser.add_station(edit self, name: Str, count: Str) {
   max_windows = Size.of(number) else fail Problem.bad_station
   if not @station_names.add(name) { fail Problem.station_repeats }
 
-  @plant.stations.push(Station { name, max_windows })
+  @stations.push(Station { name, max_windows })
   @field_names = Set()
 }
 
@@ -101,8 +116,8 @@ fn Parser.add_command(edit self, words: [Str]) {
   command = @station_field(words)
   if @shared_commands.has(words[0]) { fail Problem.shared_hidden }
 
-  id = @plant.commands.size
-  @plant.commands.push(command)
+  id = @commands.size
+  @commands.push(command)
   @current_station().commands.push(id)
 }
 
@@ -112,7 +127,7 @@ fn Parser.add_reading(edit self, words: [Str]) {
 }
 
 fn Parser.current_station(self) -> edit Station fails Problem {
-  @plant.stations.last() else fail Problem.no_station
+  @stations.last() else fail Problem.no_station
 }
 
 // Reads a field that belongs to the current station, and names it STATION/FIELD.

@@ -9,21 +9,26 @@ test "stations keep their order, and so do their fields" {
     station belt windows 1
       reading load 1 = 00
     """
-  expect parse(input) == Plant {
-    commands: [
-      Field { name: "crusher/speed", value: [0x01, 0xf4] },
-      Field { name: "crusher/gap", value: [0x20] },
-    ],
-    stations: [
-      Station {
-        name: "crusher",
-        max_windows: 2,
-        commands: [0, 1],
-        readings: [Field { name: "crusher/load", value: [0x7f] }],
-      },
-      Station { name: "belt", max_windows: 1, readings: [Field { name: "belt/load", value: [0] }] },
-    ],
-  }
+  expect parse(input)
+    == Plant.of(
+      commands: [
+        Field { name: "crusher/speed", value: [0x01, 0xf4] },
+        Field { name: "crusher/gap", value: [0x20] },
+      ],
+      stations: [
+        Station {
+          name: "crusher",
+          max_windows: 2,
+          commands: [0, 1],
+          readings: [Field { name: "crusher/load", value: [0x7f] }],
+        },
+        Station {
+          name: "belt",
+          max_windows: 1,
+          readings: [Field { name: "belt/load", value: [0] }],
+        },
+      ],
+    )
 }
 
 test "stations that take a shared command list the same one" {

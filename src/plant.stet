@@ -1,8 +1,8 @@
 // A plant: its stations in the order that the message visits them, and their fields.
-import ./rules { command_bytes, listed_commands, listed_readings, reading_bytes }
+import ./rules { command_bytes, is_command_list, listed_size, reading_bytes }
 
 // A command or a reading. Its size is that of its value, which is what the simulated pass carries.
-pub data Field { name: Text, value: List<u8> }
+pub data Field { name: Text, value: List<u8> } where value.size >= 1
 
 // A position in a plant's list of commands.
 pub type CommandId = Size
@@ -16,7 +16,34 @@ pub data Station {
   readings: List<Field> = [],
 }
 
-pub data Plant { commands: List<Field> = [], stations: List<Station> = [] }
+pub type Plant {
+  pub readonly commands: List<Field>,
+  pub readonly stations: List<Station>,
+
+  // The message's size if every station had bytes of its own for each field on its list. Every
+  // offset is within it, so none can overflow.
+  pub readonly size_without_reuse: Int,
+}
+  // A station only lists commands that exist, and none of them twice.
+  claim every station in @stations { is_command_list(station.commands, @commands.size) }
+  claim @size_without_reuse == listed_size(@commands, @stations)
+
+// Returns none if the fields add up to more than an Int can hold.
+pub fn Plant.of(take commands: List<Field>, take stations: List<Station>) -> Plant? {
+  proved require every station in stations { is_command_list(station.commands, commands.size) }
+  claim (result is none) == (listed_size(commands, stations) > Int.max_value())
+  claim if result is some(plant) {
+    plant.commands == old commands and plant.stations == old stations
+  }
+
+  var size = 0
+  for station in stations {
+    for id in station.commands { size = try size.checked_add(commands[id].value.size) }
+    for reading in station.readings { size = try size.checked_add(reading.value.size) }
+  }
+
+  Plant { commands, stations, size_without_reuse: size }
+}
 
 pub fn total_size(fields: [Field]) -> Int {
   claim result == reading_bytes(fields).size
@@ -28,11 +55,4 @@ pub fn Plant.command_size(self, ids: [CommandId]) -> Int {
   claim result == command_bytes(self, ids).size
 
   ids.sum(id => @commands[id].value.size)
-}
-
-// The message's size if every station had bytes of its own for each field on its list.
-pub fn Plant.size_without_reuse(self) -> Int {
-  claim result == listed_commands(self, @stations) + listed_readings(@stations)
-
-  @stations.sum(station => @command_size(station.commands) + total_size(station.readings))
 }

@@ -4,7 +4,7 @@ import ./layout { Layout, WindowTable }
 import ./plant { Plant, Station }
 
 pub fn summary(plant: Plant, layout: Layout) -> Text {
-  without_reuse = plant.size_without_reuse().with_commas()
+  without_reuse = plant.size_without_reuse.with_commas()
   var text = "Message: {layout.size.with_noun("byte")} ({without_reuse} with no reuse)\n"
 
   var times_sent = List.filled(plant.commands.size, 0)

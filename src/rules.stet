@@ -3,6 +3,28 @@ import ./layout { Layout, WindowTable }
 import ./plant { CommandId, Field, Plant, Station }
 import ./window { Window }
 
+pub spec fn has_no_repeats(ids: [CommandId]) -> Bool {
+  every j in 0..ids.size {
+    every i in 0..j { ids[i] != ids[j] }
+  }
+}
+
+pub spec fn is_command_list(ids: [CommandId], command_count: Int) -> Bool {
+  (every id in ids { id < command_count }) and has_no_repeats(ids)
+}
+
+pub spec fn size_of(commands: [Field], id: CommandId) -> Int {
+  if id < commands.size { commands[id].value.size } else { 0 }
+}
+
+// The sum of every field on every station's list.
+pub spec fn listed_size(commands: [Field], stations: [Station]) -> Int {
+  stations.sum(
+    station => station.commands.sum(id => size_of(commands, id))
+      + station.readings.sum(reading => reading.value.size)
+  )
+}
+
 spec fn value_of(plant: Plant, id: CommandId) -> [u8] {
   if id < plant.commands.size { plant.commands[id].value } else { [] }
 }
