@@ -6,7 +6,10 @@
 part proofs/command_stack
 
 import ./plant { CommandId, Plant }
-import ./rules { command_bytes, covered, delivers, fits }
+import ./proofs/slots { still_selects, window_onto_run }
+import ./rules {
+  all_exist, command_bytes, covers_whole_slots, selects, slots_hold, slots_taken, slots_under,
+}
 import ./window { Window }
 
 pub type CommandStack {
@@ -26,7 +29,8 @@ data Run { start: Size, count: Size }
 pub spec fn CommandStack.bytes(self, plant: Plant) -> [u8] { command_bytes(plant, @ids) }
 
 pub spec fn CommandStack.has_true_offsets(self, plant: Plant) -> Bool {
-  @offsets.size == @ids.size + 1
+  all_exist(@ids, plant.commands.size)
+    and @offsets.size == @ids.size + 1
     and every i in 0..=@ids.size { @offsets[i] == command_bytes(plant, @ids[..i]).size }
 }
 
@@ -42,9 +46,10 @@ pub fn CommandStack.add_station(
   max_windows: Int,
 ) -> List<Window> {
   proved require @has_true_offsets(plant), wanted.is_empty() or max_windows >= 1
+  proved require all_exist(wanted, plant.commands.size)
   claim @has_true_offsets(plant) and (old @ids).is_prefix_of(@ids)
   claim @bytes(plant).size <= (old self).bytes(plant).size + command_bytes(plant, wanted).size
-  claim delivers(@bytes(plant), result, command_bytes(plant, wanted))
+  claim selects(plant, @ids, result, wanted)
   claim result.size <= max(max_windows, 0)
 
   if wanted.is_empty() { return [] }
@@ -56,6 +61,7 @@ pub fn CommandStack.add_station(
     invariant @has_true_offsets(plant) and (old @ids).is_prefix_of(@ids)
     invariant @bytes(plant).size
       <= (old self).bytes(plant).size + command_bytes(plant, wanted[..start]).size
+    invariant selects(plant, @ids, windows, wanted[..start])
 
     if is_cut {
       spec earlier = @ids
@@ -133,11 +139,11 @@ fn choose_cuts(command_count: Int, runs: [Run], max_cuts: Int) -> List<Bool> {
 
 // Returns one window that holds all of `wanted`, and pushes whatever that takes.
 fn CommandStack.add_window(edit self, plant: Plant, wanted: [CommandId]) -> Window {
-  proved require @has_true_offsets(plant)
+  proved require @has_true_offsets(plant), all_exist(wanted, plant.commands.size)
   claim @has_true_offsets(plant) and (old @ids).is_prefix_of(@ids)
   claim @bytes(plant).size <= (old self).bytes(plant).size + command_bytes(plant, wanted).size
-  claim fits(result, @bytes(plant).size)
-    and covered(@bytes(plant), result) == command_bytes(plant, wanted)
+  claim covers_whole_slots(plant, @ids, result)
+  claim slots_hold(@ids, slots_under(plant, @ids, result), wanted)
 
   found = @find_copy(wanted)
   is_usable = found.count == wanted.size or @is_on_top(found)
@@ -149,10 +155,10 @@ fn CommandStack.add_window(edit self, plant: Plant, wanted: [CommandId]) -> Wind
     @push(plant, id)
   }
 
-  proof bytes_of_run(plant, @ids, reused.start, reused.start + wanted.size)
-
   offset = @offsets[reused.start]
-  Window { offset, size: @offsets[reused.start + wanted.size] - offset }
+  window = Window { offset, size: @offsets[reused.start + wanted.size] - offset }
+  proof window_onto_run(plant, @ids, reused.start, reused.start + wanted.size, window)
+  window
 }
 
 // Returns a run of the stack that `wanted` starts with. It's empty if the first command is new.
@@ -174,7 +180,7 @@ fn CommandStack.find_copy(self, wanted: [CommandId]) -> Run {
 fn CommandStack.is_on_top(self, run: Run) -> Bool { run.start + run.count == @ids.size }
 
 fn CommandStack.push(edit self, plant: Plant, id: CommandId) {
-  proved require @has_true_offsets(plant)
+  proved require @has_true_offsets(plant), id < plant.commands.size
   claim @has_true_offsets(plant) and @ids == old @ids + [id]
 
   if @ids.last() is some(below) { @pair_at[(below, id)] = @ids.size - 1 }

@@ -12,11 +12,12 @@
 // readings never need more than one window.
 part proofs/layout
 
-import ./command_stack { CommandStack, still_delivers }
+import ./command_stack { CommandStack }
 import ./plant { CommandId, Plant, Station, total_size }
+import ./proofs/slots { selected_is_delivered, still_selects }
 import ./rules {
   command_bytes, delivers, fewest_windows, has_room, is_safe, listed_commands, listed_readings,
-  peak_use, reading_bytes, spares_commands, spares_readings, windows_used,
+  peak_use, reading_bytes, selects, selects_all, spares_commands, spares_readings, windows_used,
 }
 import ./window { Window }
 
@@ -36,7 +37,7 @@ pub data TooFewWindows { station: Text, needed: Int, supported: Int }
 pub fn plan(plant: Plant) -> Layout {
   // A plant is only refused if no layout could serve it.
   claim fails == any station in plant.stations { station.max_windows < fewest_windows(station) }
-  claim if succeeds { is_safe(plant, result) }
+  claim if succeeds { is_safe(plant, result) and selects_all(plant, result) }
 
   // No station gets more windows than it supports.
   claim if succeeds {
@@ -61,6 +62,11 @@ pub fn plan(plant: Plant) -> Layout {
     invariant stack.bytes(plant).size <= size <= peak_use(plant, at)
     invariant at == plant.stations.size or listed_readings(plant.stations) <= size
 
+    invariant stack.has_true_offsets(plant)
+    invariant every i in at..tables.size {
+      selects(plant, stack.ids, tables[i].commands, plant.stations[i].commands)
+    }
+
     // Each station that's done reads below the place where its own readings will start.
     invariant every i in at..tables.size {
       reads_below(tables[i], size - listed_readings(plant.stations[..i + 1]))
@@ -76,19 +82,9 @@ pub fn plan(plant: Plant) -> Layout {
     max_windows = station.max_windows - Int(not station.readings.is_empty())
     tables[at].commands = stack.add_station(plant, station.commands, max_windows)
     prove every i in at + 1..tables.size {
-      delivers(
-        stack.bytes(plant),
-        tables[i].commands,
-        command_bytes(plant, plant.stations[i].commands),
-      )
+      selects(plant, stack.ids, tables[i].commands, plant.stations[i].commands)
     } by {
-      still_delivers(
-        plant,
-        earlier,
-        stack.ids,
-        tables[i].commands,
-        command_bytes(plant, plant.stations[i].commands),
-      )
+      still_selects(plant, earlier, stack.ids, tables[i].commands, plant.stations[i].commands)
     }
 
     // At this station, the message has to hold its commands and those of the later stations, as
@@ -99,6 +95,12 @@ pub fn plan(plant: Plant) -> Layout {
 
   place_readings(plant.stations, size, edit tables)
   proof stacks_are_apart(plant, tables, size)
+  prove every i, station in plant.stations {
+    delivers(stack.bytes(plant), tables[i].commands, command_bytes(plant, station.commands))
+  } by {
+    selected_is_delivered(plant, stack.ids, tables[i].commands, station.commands)
+  }
+
   proof peak_is_within_total(plant, 0)
   Layout { size, commands: stack.ids, tables }
 }

@@ -9,8 +9,12 @@ pub spec fn has_no_repeats(ids: [CommandId]) -> Bool {
   }
 }
 
+pub spec fn all_exist(ids: [CommandId], command_count: Int) -> Bool {
+  every id in ids { id < command_count }
+}
+
 pub spec fn is_command_list(ids: [CommandId], command_count: Int) -> Bool {
-  (every id in ids { id < command_count }) and has_no_repeats(ids)
+  all_exist(ids, command_count) and has_no_repeats(ids)
 }
 
 pub spec fn size_of(commands: [Field], id: CommandId) -> Int {
@@ -48,6 +52,61 @@ pub spec fn covered(message: [u8], window: Window) -> [u8] {
 pub spec fn delivers(message: [u8], windows: [Window], memory: [u8]) -> Bool {
   (every window in windows { fits(window, message.size) })
     and windows.flat_map(window => covered(message, window)) == memory
+}
+
+// The commands in `sent` are packed from offset 0, and a slot is a position in that list. This is
+// the offset at which a slot starts.
+pub spec fn slot_start(plant: Plant, sent: [CommandId], slot: Int) -> Int {
+  if 0 <= slot <= sent.size { command_bytes(plant, sent[..slot]).size } else { 0 }
+}
+
+// The last slot that starts at or before this offset.
+pub spec fn slot_at(plant: Plant, sent: [CommandId], offset: Int) -> Int {
+  claim 0 <= result <= sent.size
+
+  if sent.size == 0 or command_bytes(plant, sent).size <= offset { return sent.size }
+  slot_at(plant, sent[..sent.size - 1], offset)
+}
+
+pub spec fn covers_whole_slots(plant: Plant, sent: [CommandId], window: Window) -> Bool {
+  end = window.offset + window.size
+  fits(window, command_bytes(plant, sent).size)
+    and slot_start(plant, sent, slot_at(plant, sent, window.offset)) == window.offset
+    and slot_start(plant, sent, slot_at(plant, sent, end)) == end
+}
+
+pub spec fn slots_under(plant: Plant, sent: [CommandId], window: Window) -> [Int] {
+  range_list(slot_at(plant, sent, window.offset), slot_at(plant, sent, window.offset + window.size))
+}
+
+pub spec fn slots_taken(plant: Plant, sent: [CommandId], windows: [Window]) -> [Int] {
+  windows.flat_map(window => slots_under(plant, sent, window))
+}
+
+pub spec fn slots_hold(sent: [CommandId], slots: [Int], wanted: [CommandId]) -> Bool {
+  slots.size == wanted.size
+    and every i, slot in slots { 0 <= slot < sent.size and sent[slot] == wanted[i] }
+}
+
+// Whether the windows cover the very commands that are wanted, in order. Unlike `delivers`, this
+// isn't met by another command that happens to have the same value in the simulated pass.
+pub spec fn selects(
+  plant: Plant,
+  sent: [CommandId],
+  windows: [Window],
+  wanted: [CommandId],
+) -> Bool {
+  (every window in windows { covers_whole_slots(plant, sent, window) })
+    and slots_hold(sent, slots_taken(plant, sent, windows), wanted)
+}
+
+// Whether the controller sends real commands, and each station's windows select its own.
+pub spec fn selects_all(plant: Plant, layout: Layout) -> Bool {
+  all_exist(layout.commands, plant.commands.size)
+    and layout.tables.size == plant.stations.size
+    and every i, station in plant.stations {
+      selects(plant, layout.commands, layout.tables[i].commands, station.commands)
+    }
 }
 
 pub spec fn are_apart(a: Window, b: Window) -> Bool {
