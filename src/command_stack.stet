@@ -6,7 +6,7 @@
 part proofs/command_stack
 
 import ./plant { CommandId, Plant }
-import ./proofs/slots { still_selects, window_onto_run }
+import ./proofs/slots { bytes_of_run, still_selects, window_onto_run }
 import ./rules {
   all_exist, command_bytes, covers_whole_slots, selects, slots_hold, slots_taken, slots_under,
 }
@@ -25,6 +25,9 @@ pub type CommandStack {
 // Some neighbors in a list of commands.
 data Run { start: Size, count: Size }
 
+// Some neighbors in a station's list that are in the stack already, and how many bytes they have.
+data SharedRun { start: Size, count: Size, size: Int } where size >= 0
+
 // The bytes that the stack takes up in the message.
 pub spec fn CommandStack.bytes(self, plant: Plant) -> [u8] { command_bytes(plant, @ids) }
 
@@ -34,9 +37,19 @@ pub spec fn CommandStack.has_true_offsets(self, plant: Plant) -> Bool {
     and every i in 0..=@ids.size { @offsets[i] == command_bytes(plant, @ids[..i]).size }
 }
 
+// Whether these commands exist, and pushing them all wouldn't overflow an offset.
+pub spec fn CommandStack.can_hold(self, plant: Plant, wanted: [CommandId]) -> Bool {
+  all_exist(wanted, plant.commands.size)
+    and @bytes(plant).size + command_bytes(plant, wanted).size <= Int.max_value()
+}
+
 pub fn CommandStack.new() -> CommandStack { CommandStack {} }
 
-pub fn CommandStack.size(self) -> Int { @offsets[@ids.size] }
+pub fn CommandStack.size(self) -> Int {
+  proved require @offsets.size == @ids.size + 1
+
+  @offsets[@ids.size]
+}
 
 // Returns the windows that deliver a station's commands, and pushes those that it can't share.
 pub fn CommandStack.add_station(
@@ -46,7 +59,7 @@ pub fn CommandStack.add_station(
   max_windows: Int,
 ) -> List<Window> {
   proved require @has_true_offsets(plant), wanted.is_empty() or max_windows >= 1
-  proved require all_exist(wanted, plant.commands.size)
+  proved require @can_hold(plant, wanted)
   claim @has_true_offsets(plant) and (old @ids).is_prefix_of(@ids)
   claim @bytes(plant).size <= (old self).bytes(plant).size + command_bytes(plant, wanted).size
   claim selects(plant, @ids, result, wanted)
@@ -97,24 +110,32 @@ pub fn CommandStack.add_station(
 
 // Returns the runs of `wanted` that are in the stack already, and would need a window of their own
 // to be shared. Those with the most bytes come first.
-fn CommandStack.runs_to_share(self, plant: Plant, wanted: [CommandId]) -> List<Run> {
-  var runs = List<Run>(), start = 0
+fn CommandStack.runs_to_share(self, plant: Plant, wanted: [CommandId]) -> List<SharedRun> {
+  proved require @can_hold(plant, wanted)
+
+  var runs = List<SharedRun>(), start = 0
   while start < wanted.size {
     found = @find_copy(wanted[start..])
 
     // A first run that's on top of the stack is shared for free, as the rest is pushed next to it.
     is_free = start == 0 and @is_on_top(found)
-    if found.count > 0 and not is_free { runs.push(Run { start, count: found.count }) }
+    if found.count > 0 and not is_free {
+      proof bytes_of_run(plant, wanted, start, start + found.count)
+      size = plant.command_size(wanted[start..start + found.count])
+      runs.push(SharedRun { start, count: found.count, size })
+    }
+
     start += max(found.count, 1)
   }
 
-  runs.sort_by_int(run => -plant.command_size(wanted[run.start..][..run.count]))
+  runs.sort_by_int(run => -run.size)
   runs
 }
 
 // Splits a station's commands so that each run has a window to itself, as far as `max_cuts` allows.
 // The result says, for each command but the last, whether a window ends after it.
-fn choose_cuts(command_count: Int, runs: [Run], max_cuts: Int) -> List<Bool> {
+fn choose_cuts(command_count: Int, runs: [SharedRun], max_cuts: Int) -> List<Bool> {
+  proved require command_count > 0
   claim result.size == command_count - 1
   claim result.count_of(true) <= max(max_cuts, 0)
 
@@ -139,7 +160,7 @@ fn choose_cuts(command_count: Int, runs: [Run], max_cuts: Int) -> List<Bool> {
 
 // Returns one window that holds all of `wanted`, and pushes whatever that takes.
 fn CommandStack.add_window(edit self, plant: Plant, wanted: [CommandId]) -> Window {
-  proved require @has_true_offsets(plant), all_exist(wanted, plant.commands.size)
+  proved require @has_true_offsets(plant), @can_hold(plant, wanted), wanted.size > 0
   claim @has_true_offsets(plant) and (old @ids).is_prefix_of(@ids)
   claim @bytes(plant).size <= (old self).bytes(plant).size + command_bytes(plant, wanted).size
   claim covers_whole_slots(plant, @ids, result)
@@ -163,7 +184,8 @@ fn CommandStack.add_window(edit self, plant: Plant, wanted: [CommandId]) -> Wind
 
 // Returns a run of the stack that `wanted` starts with. It's empty if the first command is new.
 fn CommandStack.find_copy(self, wanted: [CommandId]) -> Run {
-  claim result.count <= wanted.size and wanted.size > 0
+  proved require wanted.size > 0
+  claim result.count <= wanted.size
   claim if result.count > 0 {
     result.start + result.count <= @ids.size
       and @ids[result.start..result.start + result.count] == wanted[..result.count]
@@ -180,7 +202,7 @@ fn CommandStack.find_copy(self, wanted: [CommandId]) -> Run {
 fn CommandStack.is_on_top(self, run: Run) -> Bool { run.start + run.count == @ids.size }
 
 fn CommandStack.push(edit self, plant: Plant, id: CommandId) {
-  proved require @has_true_offsets(plant), id < plant.commands.size
+  proved require @has_true_offsets(plant), @can_hold(plant, [id])
   claim @has_true_offsets(plant) and @ids == old @ids + [id]
 
   if @ids.last() is some(below) { @pair_at[(below, id)] = @ids.size - 1 }

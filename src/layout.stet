@@ -13,7 +13,7 @@
 part proofs/layout
 
 import ./command_stack { CommandStack }
-import ./plant { CommandId, Plant, Station, total_size }
+import ./plant { CommandId, Plant, Station, size_without_reuse_is_listed, total_size }
 import ./proofs/slots { selected_is_delivered, still_selects }
 import ./rules {
   command_bytes, delivers, fewest_windows, has_room, is_safe, listed_commands, listed_readings,
@@ -35,6 +35,9 @@ pub data Layout {
 pub data TooFewWindows { station: Text, needed: Int, supported: Int }
 
 pub fn plan(plant: Plant) -> Layout {
+  claim never panics
+  claim terminates
+
   // A plant is only refused if no layout could serve it.
   claim fails == any station in plant.stations { station.max_windows < fewest_windows(station) }
   claim if succeeds { is_safe(plant, result) and selects_all(plant, result) }
@@ -53,6 +56,7 @@ pub fn plan(plant: Plant) -> Layout {
 
   for station in plant.stations { check_windows(station) }
 
+  proof size_without_reuse_is_listed(plant)
   var stack = CommandStack.new(), size = 0
   var tables = List.filled(plant.stations.size, WindowTable { commands: [], readings: none })
   var readings_size = plant.stations.sum(station => total_size(station.readings))
@@ -89,6 +93,8 @@ pub fn plan(plant: Plant) -> Layout {
 
     // At this station, the message has to hold its commands and those of the later stations, as
     // well as its readings and those of the earlier ones.
+    prove stack.bytes(plant).size <= listed_commands(plant, plant.stations)
+    prove readings_size <= listed_readings(plant.stations)
     size = max(size, stack.size() + readings_size)
     readings_size -= total_size(station.readings)
   }
@@ -115,6 +121,7 @@ fn check_windows(station: Station) {
 
 fn place_readings(stations: [Station], message_size: Int, edit tables: [WindowTable]) {
   proved require tables.size == stations.size, every table in tables { table.readings is none }
+  proved require listed_readings(stations) <= message_size
   claim every i, table in tables {
     table.commands == (old tables)[i].commands and is_stacked(table, stations, i, message_size)
   }

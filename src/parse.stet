@@ -56,6 +56,9 @@ type Parser {
   }
 
 pub fn parse(input: [u8]) -> Plant {
+  claim never panics
+  claim terminates
+
   var parser = Parser {}
   for bytes in (input.strip_prefix("\u{feff}") else input).split('\n') {
     parser.line += 1

@@ -5,7 +5,7 @@ part proofs/pass
 import ./layout { Layout }
 import ./plant { Field, Plant }
 import ./rules {
-  are_apart, carries, command_bytes, covered, delivers, fits, is_safe, reading_bytes,
+  all_exist, are_apart, carries, command_bytes, covered, delivers, fits, is_safe, reading_bytes,
 }
 import ./window { Window }
 
@@ -16,7 +16,14 @@ pub data Pass {
 }
 
 pub fn simulate_pass(plant: Plant, layout: Layout) -> Pass {
-  proved require is_safe(plant, layout)
+  proved require is_safe(plant, layout), all_exist(layout.commands, plant.commands.size)
+  claim never panics
+  claim terminates
+
+  // The controller sends its commands, and then zeros.
+  claim result.sent.size == layout.size
+    and command_bytes(plant, layout.commands).is_prefix_of(result.sent)
+  claim every i in command_bytes(plant, layout.commands).size..layout.size { result.sent[i] == 0 }
 
   // Every station receives exactly its own commands, and every reading returns intact.
   claim result.received.size == plant.stations.size and result.returned.size == layout.size
@@ -50,8 +57,10 @@ pub fn simulate_pass(plant: Plant, layout: Layout) -> Pass {
 }
 
 fn outgoing_message(plant: Plant, layout: Layout) -> List<u8> {
+  proved require all_exist(layout.commands, plant.commands.size)
   claim command_bytes(plant, layout.commands).is_prefix_of(result)
   claim result.size == max(layout.size, command_bytes(plant, layout.commands).size)
+  claim every i in command_bytes(plant, layout.commands).size..result.size { result[i] == 0 }
 
   var message = List<u8>()
   for id in layout.commands { message.extend(plant.commands[id].value) }
@@ -60,6 +69,7 @@ fn outgoing_message(plant: Plant, layout: Layout) -> List<u8> {
 }
 
 fn read_windows(message: [u8], windows: [Window]) -> List<u8> {
+  proved require every window in windows { fits(window, message.size) }
   claim result == windows.flat_map(window => covered(message, window))
 
   var memory = List<u8>()

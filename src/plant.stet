@@ -1,5 +1,8 @@
 // A plant: its stations in the order that the message visits them, and their fields.
-import ./rules { command_bytes, is_command_list, listed_size, reading_bytes }
+import ./rules {
+  all_exist, command_bytes, is_command_list, listed_commands, listed_readings, listed_size,
+  reading_bytes, size_of,
+}
 
 // A command or a reading. Its size is that of its value, which is what the simulated pass carries.
 pub data Field { name: Text, value: List<u8> } where value.size >= 1
@@ -46,13 +49,41 @@ pub fn Plant.of(take commands: List<Field>, take stations: List<Station>) -> Pla
 }
 
 pub fn total_size(fields: [Field]) -> Int {
+  proved require reading_bytes(fields).size <= Int.max_value()
   claim result == reading_bytes(fields).size
 
   fields.sum(field => field.value.size)
 }
 
 pub fn Plant.command_size(self, ids: [CommandId]) -> Int {
+  proved require all_exist(ids, @commands.size), command_bytes(self, ids).size <= Int.max_value()
   claim result == command_bytes(self, ids).size
 
   ids.sum(id => @commands[id].value.size)
+}
+
+pub proof fn size_without_reuse_is_listed(plant: Plant) {
+  claim plant.size_without_reuse
+    == listed_commands(plant, plant.stations) + listed_readings(plant.stations)
+
+  prove every station in plant.stations {
+    station.commands.sum(id => size_of(plant.commands, id))
+      == command_bytes(plant, station.commands).size
+  } by {
+    command_sizes_add_up(plant, station.commands)
+  }
+
+  prove every station in plant.stations {
+    station.readings.sum(reading => reading.value.size) == reading_bytes(station.readings).size
+  } by {
+    reading_sizes_add_up(station.readings)
+  }
+}
+
+pub proof fn command_sizes_add_up(plant: Plant, ids: [CommandId]) {
+  claim ids.sum(id => size_of(plant.commands, id)) == command_bytes(plant, ids).size
+}
+
+proof fn reading_sizes_add_up(readings: [Field]) {
+  claim readings.sum(reading => reading.value.size) == reading_bytes(readings).size
 }

@@ -1,4 +1,4 @@
 // A run of the message's bytes.
 pub data Window { offset: Int, size: Int }
 
-pub fn Window.end(self) -> Int { @offset + @size }
+pub inline fn Window.end(self) -> Int { @offset + @size }
