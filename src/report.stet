@@ -1,15 +1,37 @@
 // Writes a layout out for people to read.
+part proofs/report
+
 import unicode { Align }
 import ./layout { Layout, WindowTable }
-import ./plant { Plant, Station }
+import ./plant { Plant, Station, size_without_reuse_is_listed }
+import ./printed { mapped_size, repeat_lines, shows_table, size_line, table_heading }
+import ./rules { all_exist, command_bytes, covered, delivers, is_safe, windows_used }
+import ./window { Window }
+
+const window_alignments: [Align; 4] = [:left, :right, :right, :right]
 
 pub fn summary(plant: Plant, layout: Layout) -> Text {
+  proved require all_exist(layout.commands, plant.commands.size)
+  claim never panics
+  claim result == size_line(plant, layout) + repeat_lines(plant, layout, plant.commands.size)
+
+  proof size_without_reuse_is_listed(plant)
   without_reuse = plant.size_without_reuse.with_commas()
   var text = "Message: {layout.size.with_noun("byte")} ({without_reuse} with no reuse)\n"
 
   var times_sent = List.filled(plant.commands.size, 0)
-  for id in layout.commands { times_sent[id] += 1 }
+  for at, id in layout.commands {
+    invariant times_sent.size == plant.commands.size
+    invariant every i, times in times_sent {
+      times == layout.commands[..at].count(sent => sent == i)
+    }
+
+    times_sent[id] += 1
+  }
+
   for id, times in times_sent {
+    invariant text == size_line(plant, layout) + repeat_lines(plant, layout, id)
+
     if times > 1 {
       text.add("  {plant.commands[id].name} is sent {times.with_commas()} times, to save windows\n")
     }
@@ -19,16 +41,42 @@ pub fn summary(plant: Plant, layout: Layout) -> Text {
 }
 
 pub fn window_tables(plant: Plant, layout: Layout) -> Text {
+  proved require is_safe(plant, layout)
+  claim never panics
+  claim result
+    == "\nWindow tables\n" + range_list(0, plant.stations.size)
+      .flat_map(at => window_table(plant.stations[at], layout.tables[at]).bytes)
+
   var text = "\nWindow tables\n"
-  for at, station in plant.stations { text.add(window_table(station, layout.tables[at])) }
+  for at, station in plant.stations {
+    proof memory_is_small(plant, layout, at)
+    text.add(window_table(station, layout.tables[at]))
+  }
+
   text
 }
 
-// A window's local offset is its place in the station's command memory, or in its reading memory.
 fn window_table(station: Station, table: WindowTable) -> Text {
+  proved require has_local_offsets(table.commands)
+  claim result
+    == table_heading(station, table)
+      + if windows_used(table) == 0 {
+        ""
+      } else {
+        indented_table(window_rows(table), window_alignments)
+      }
+
   supported = station.max_windows.with_noun("window")
   heading = "  {station.name} uses {table.count()} of {supported}\n"
   if table.count() == 0 { return heading }
+
+  heading + indented_table(window_rows(table), window_alignments)
+}
+
+// A window's local offset is its place in the station's command memory, or in its reading memory.
+fn window_rows(table: WindowTable) -> List<List<Text>> {
+  proved require has_local_offsets(table.commands)
+  claim shows_table(result, table)
 
   var rows: List<List<Text>> = [["maps", "offset", "size", "local"]], local = 0
   for window in table.commands {
@@ -40,7 +88,7 @@ fn window_table(station: Station, table: WindowTable) -> Text {
     rows.push(["readings", "{window.offset}", "{window.size}", "0"])
   }
 
-  heading + indented_table(rows, [:left, :right, :right, :right])
+  rows
 }
 
 pub fn indented_table(rows: [List<Text>], alignments: [Align]) -> Text {
