@@ -1,6 +1,8 @@
 // plant-image [FILE]
 //
 // Reads a plant's stations and fields, and maps them into one circulating message.
+must not panic
+
 import cli
 import io
 import system

@@ -1,9 +1,17 @@
 // Writes a simulated pass out for people to read, with each field's offset in the message.
+part proofs/trace
+
 import codec
-import ./layout { Layout }
+import ./layout { Layout, WindowTable }
 import ./pass { Pass }
-import ./plant { Field, Plant }
+import ./plant { CommandId, Field, Plant }
+import ./printed { reading_offset, shows_commands, shows_field, shows_readings }
+import ./proofs/slots { bytes_of_run, slots_are_in_order, split_bytes }
 import ./report { indented_table }
+import ./rules {
+  all_exist, are_apart, carries, command_bytes, covers_whole_slots, fits, has_room, is_faultless,
+  is_safe, reading_bytes, selects, selects_all, slot_at, slot_start, slots_taken, slots_under,
+}
 import ./window { Window }
 
 const dump_row_size = 20   // A round number, since the offsets are decimal.
@@ -14,38 +22,103 @@ data Placed { name: Str, bytes: Window }
 
 // The trace is many times the message's size, so it's passed to `add` in pieces.
 pub fn write_trace<E>(plant: Plant, layout: Layout, pass: Pass, add: fn([u8]) fails E) {
+  proved require can_trace(plant, layout, pass)
+
   add("\nOne pass\n  The controller sends\n")
   write_dump(pass.sent, add)
 
   sent = sent_commands(plant, layout)
-  var returned_rows = List<List<Text>>()
+  var returned = List<List<Text>>()
   for at, station in plant.stations {
     table = layout.tables[at]
-    var rows = List<List<Text>>(), local = 0
-    for command in commands_in(sent, table.commands) {
-      rows.push(field_row("takes", command, pass.received[at][local..][..command.bytes.size]))
-      local += command.bytes.size
-    }
-
-    for i, reading in readings_in(station.readings, table.readings) {
-      written = field_row("writes", reading, station.readings[i].value)
-      rows.push(written + reuse_note(overlapping(sent, reading.bytes)))
-      value = pass.returned[reading.bytes.offset..reading.bytes.end()]
-      returned_rows.push(field_row("reads", reading, value))
-    }
-
+    rows = taken_rows(plant, layout, pass, sent, at) + written_rows(station.readings, table, sent)
     add("  At {station.name}\n{field_table(rows)}")
+    returned.append(returned_rows(station.readings, table, pass.returned))
   }
 
   add("  The controller gets back\n")
   write_dump(pass.returned, add)
-  add(field_table(returned_rows))
+  add(field_table(returned))
+}
+
+fn taken_rows(
+  plant: Plant,
+  layout: Layout,
+  pass: Pass,
+  sent: [Placed],
+  at: Int,
+) -> List<List<Text>> {
+  proved require can_trace(plant, layout, pass),
+    is_sent(sent, plant, layout.commands),
+    is_in_order(sent),
+    0 <= at < plant.stations.size
+  claim shows_commands(result, plant, layout, at)
+
+  spec wanted = plant.stations[at].commands
+  spec slots = slots_taken(plant, layout.commands, layout.tables[at].commands)
+  var rows = List<List<Text>>(), local = 0
+  for i, command in commands_in(plant, layout, sent, layout.tables[at].commands) {
+    invariant local == command_bytes(plant, wanted[..i]).size and rows.size == i
+    invariant every k in 0..i {
+      shows_field(
+        rows[k],
+        "takes",
+        plant.commands[wanted[k]].name,
+        slot_start(plant, layout.commands, slots[k]),
+        plant.commands[wanted[k]].value,
+      )
+    }
+
+    proof bytes_of_run(plant, wanted, i, i + 1)
+    rows.push(field_row("takes", command, pass.received[at][local..][..command.bytes.size]))
+    local += command.bytes.size
+  }
+
+  rows
+}
+
+fn written_rows(readings: [Field], table: WindowTable, sent: [Placed]) -> List<List<Text>> {
+  proved require has_room(table, readings, Int.max_value()), is_in_order(sent)
+  claim shows_readings(result, "writes", readings, table)
+
+  var rows = List<List<Text>>()
+  for i, reading in readings_in(readings, table) {
+    invariant shows_readings(rows, "writes", readings[..i], table)
+
+    written = field_row("writes", reading, readings[i].value)
+    rows.push(written + reuse_note(overlapping(sent, reading.bytes)))
+  }
+
+  rows
+}
+
+fn returned_rows(readings: [Field], table: WindowTable, message: [u8]) -> List<List<Text>> {
+  proved require carries(message, table, readings)
+  claim shows_readings(result, "reads", readings, table)
+
+  var rows = List<List<Text>>()
+  for i, reading in readings_in(readings, table) {
+    invariant shows_readings(rows, "reads", readings[..i], table)
+
+    proof bytes_of_reading(readings, i)
+    rows.push(field_row("reads", reading, message[reading.bytes.offset..reading.bytes.end()]))
+  }
+
+  rows
 }
 
 // The commands that leave the controller, in order of their offsets.
 fn sent_commands(plant: Plant, layout: Layout) -> List<Placed> {
+  proved require all_exist(layout.commands, plant.commands.size),
+    command_bytes(plant, layout.commands).size <= layout.size
+  claim is_sent(result, plant, layout.commands) and is_in_order(result)
+
   var sent = List<Placed>(), offset = 0
-  for id in layout.commands {
+  for at, id in layout.commands {
+    invariant offset == slot_start(plant, layout.commands, at)
+    invariant is_sent(sent, plant, layout.commands[..at]) and is_in_order(sent)
+    invariant every command in sent { command.bytes.offset + command.bytes.size <= offset }
+
     command = plant.commands[id]
     sent.push(Placed { name: command.name, bytes: Window { offset, size: command.value.size } })
     offset += command.value.size
@@ -54,15 +127,38 @@ fn sent_commands(plant: Plant, layout: Layout) -> List<Placed> {
   sent
 }
 
-fn commands_in(sent: [Placed], windows: [Window]) -> List<Placed> {
+fn commands_in(plant: Plant, layout: Layout, sent: [Placed], windows: [Window]) -> List<Placed> {
+  proved require is_sent(sent, plant, layout.commands),
+    is_in_order(sent),
+    command_bytes(plant, layout.commands).size <= layout.size
+  proved require every window in windows { covers_whole_slots(plant, layout.commands, window) }
+  claim are_slots(result, sent, slots_taken(plant, layout.commands, windows))
+
   var commands = List<Placed>()
-  for window in windows { commands.extend(overlapping(sent, window)) }
+  for at, window in windows {
+    invariant are_slots(commands, sent, slots_taken(plant, layout.commands, windows[..at]))
+
+    proof slots_overlap(sent, plant, layout.commands, window)
+    commands.extend(overlapping(sent, window))
+  }
+
   commands
 }
 
-fn readings_in(readings: [Field], window: Window?) -> List<Placed> {
-  var offset = (window else return []).offset, placed = List<Placed>()
-  for reading in readings {
+fn readings_in(readings: [Field], table: WindowTable) -> List<Placed> {
+  proved require has_room(table, readings, Int.max_value())
+  claim result.size == readings.size and every i, reading in result {
+    reading.name == readings[i].name
+      and reading.bytes.offset == reading_offset(readings, table, i)
+      and reading.bytes.size == readings[i].value.size
+      and fits(reading.bytes, Int.max_value())
+  }
+
+  var offset = (table.readings else return []).offset, placed = List<Placed>()
+  for at, reading in readings {
+    invariant offset == reading_offset(readings, table, at)
+
+    proof bytes_of_reading(readings, at)
     placed.push(Placed { name: reading.name, bytes: Window { offset, size: reading.value.size } })
     offset += reading.value.size
   }
@@ -71,8 +167,12 @@ fn readings_in(readings: [Field], window: Window?) -> List<Placed> {
 }
 
 fn overlapping(sent: [Placed], bytes: Window) -> [Placed] {
+  proved require is_in_order(sent), fits(bytes, Int.max_value())
+  claim result == sent.filter(command => not are_apart(command.bytes, bytes))
+
   first = sent.partition_point(command => command.bytes.end() <= bytes.offset)
   end = sent.partition_point(command => command.bytes.offset < bytes.end())
+  proof only_these_overlap(sent, bytes, first, end)
   sent[first..end]
 }
 
@@ -83,6 +183,8 @@ fn reuse_note(overwritten: [Placed]) -> List<Text> {
 }
 
 fn field_row(action: Str, field: Placed, value: [u8]) -> List<Text> {
+  claim shows_field(result, action, field.name, field.bytes.offset, value)
+
   rest = if value.size > max_shown_size { "..." } else { "" }
   shown = codec.hex(value.first_items(max_shown_size)) + rest
   [action, field.name, "at {field.bytes.offset}", shown]

@@ -1,0 +1,82 @@
+part of trace
+
+spec fn can_trace(plant: Plant, layout: Layout, pass: Pass) -> Bool {
+  is_safe(plant, layout) and selects_all(plant, layout) and is_faultless(plant, layout, pass)
+}
+
+// Whether these are the commands in `ids`, each with its name and the bytes of its slot.
+spec fn is_sent(sent: [Placed], plant: Plant, ids: [CommandId]) -> Bool {
+  sent.size == ids.size and every slot, id in ids {
+    id < plant.commands.size
+      and sent[slot].name == plant.commands[id].name
+      and sent[slot].bytes.offset == slot_start(plant, ids, slot)
+      and sent[slot].bytes.size == plant.commands[id].value.size
+  }
+}
+
+// This is what a binary search of the fields needs.
+spec fn is_in_order(fields: [Placed]) -> Bool {
+  (every field in fields { field.bytes.size > 0 and fits(field.bytes, Int.max_value()) })
+    and every j in 0..fields.size {
+      every i in 0..j {
+        fields[i].bytes.offset + fields[i].bytes.size <= fields[j].bytes.offset
+      }
+    }
+}
+
+spec fn are_slots(commands: [Placed], sent: [Placed], slots: [Int]) -> Bool {
+  commands.size == slots.size
+    and every i, slot in slots { 0 <= slot < sent.size and commands[i] == sent[slot] }
+}
+
+proof fn only_these_overlap(sent: [Placed], bytes: Window, first: Int, end: Int) {
+  require 0 <= first <= end <= sent.size
+  require every i, command in sent { are_apart(command.bytes, bytes) == (i < first or i >= end) }
+  claim sent.filter(command => not are_apart(command.bytes, bytes)) == sent[first..end]
+}
+
+proof fn slots_overlap(sent: [Placed], plant: Plant, ids: [CommandId], window: Window) {
+  require is_sent(sent, plant, ids), covers_whole_slots(plant, ids, window)
+  claim are_slots(
+    sent.filter(command => not are_apart(command.bytes, window)),
+    sent,
+    slots_under(plant, ids, window),
+  )
+
+  spec first = slot_at(plant, ids, window.offset)
+  spec end = slot_at(plant, ids, window.offset + window.size)
+  slots_are_in_order(plant, ids, window.offset, window.offset + window.size)
+  prove every i, command in sent {
+    are_apart(command.bytes, window) == (i < first or i >= end)
+  } by {
+    slot_is_on_one_side(plant, ids, i, first)
+    slot_is_on_one_side(plant, ids, i, end)
+  }
+
+  only_these_overlap(sent, window, first, end)
+}
+
+proof fn slot_is_on_one_side(plant: Plant, ids: [CommandId], slot: Int, edge: Int) {
+  require 0 <= slot < ids.size, 0 <= edge <= ids.size, ids[slot] < plant.commands.size
+  claim if slot < edge {
+    slot_start(plant, ids, slot) + plant.commands[ids[slot]].value.size
+      <= slot_start(plant, ids, edge)
+  } else {
+    slot_start(plant, ids, edge) <= slot_start(plant, ids, slot)
+  }
+
+  if slot < edge {
+    bytes_of_run(plant, ids, slot + 1, edge)
+  } else {
+    bytes_of_run(plant, ids, edge, slot)
+  }
+}
+
+proof fn bytes_of_reading(readings: [Field], at: Int) {
+  require 0 <= at < readings.size
+
+  spec low = reading_bytes(readings[..at]).size
+  spec high = low + readings[at].value.size
+  claim high == reading_bytes(readings[..at + 1]).size and high <= reading_bytes(readings).size
+  claim reading_bytes(readings)[low..high] == readings[at].value
+}
