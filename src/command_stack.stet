@@ -3,12 +3,13 @@
 // Stations are added last first. A shared command is therefore pushed by its last reader, and stays
 // in the message until then, so an earlier station can point a window at the same bytes. If that
 // station has no window to spare, the command is pushed again, among its own.
-part proofs/command_stack
+part proofs/command_stack, proofs/sharing
 
 import ./plant { CommandId, Plant }
 import ./proofs/slots { bytes_of_run, still_selects, window_onto_run }
 import ./rules {
   all_exist, command_bytes, covers_whole_slots, selects, slots_hold, slots_taken, slots_under,
+  has_no_repeats, windows_to_share,
 }
 import ./window { Window }
 
@@ -26,7 +27,7 @@ pub type CommandStack {
 data Run { start: Size, count: Size }
 
 // Some neighbors in a station's list that are in the stack already, and how many bytes they have.
-data SharedRun { start: Size, count: Size, size: Int } where size >= 0
+data SharedRun { start: Size, count: Size, size: Int } where count > 0 and size >= 0
 
 // The bytes that the stack takes up in the message.
 pub spec fn CommandStack.bytes(self, plant: Plant) -> [u8] { command_bytes(plant, @ids) }
@@ -41,6 +42,13 @@ pub spec fn CommandStack.has_true_offsets(self, plant: Plant) -> Bool {
 pub spec fn CommandStack.can_hold(self, plant: Plant, wanted: [CommandId]) -> Bool {
   all_exist(wanted, plant.commands.size)
     and @bytes(plant).size + command_bytes(plant, wanted).size <= Int.max_value()
+}
+
+// Whether the hints are exact, which they can only be if no command has been pushed twice.
+pub spec fn CommandStack.is_indexed(self) -> Bool {
+  (every at, id in @ids { @single_at.get(id) == at })
+    and (every id, at in @single_at { @ids.get(at) == id })
+    and every pair, at in @pair_at { @ids.get(at) == pair.0 }
 }
 
 pub fn CommandStack.new() -> CommandStack { CommandStack {} }
@@ -64,10 +72,21 @@ pub fn CommandStack.add_station(
   claim @bytes(plant).size <= (old self).bytes(plant).size + command_bytes(plant, wanted).size
   claim selects(plant, @ids, result, wanted)
   claim result.size <= max(max_windows, 0)
+  claim every id: CommandId { @ids.has(id) == ((old @ids).has(id) or wanted.has(id)) }
+
+  // With enough windows, no command is pushed a second time.
+  spec is_ample = (old self).is_indexed()
+    and has_no_repeats(wanted)
+    and max_windows >= windows_to_share(wanted.size, wanted.count(id => (old @ids).has(id)))
+  claim if is_ample { @is_indexed() }
 
   if wanted.is_empty() { return [] }
 
   cuts = choose_cuts(wanted.size, @runs_to_share(plant, wanted), max_windows - 1)
+  prove if is_ample {
+    every i in 1..wanted.size { cuts[i - 1] or @can_stay_joined(wanted, i) }
+  }
+
   var windows = List<Window>(), start = 0
   for at, is_cut in cuts {
     invariant 0 <= start <= at and windows.size == cuts[..at].count_of(true)
@@ -75,11 +94,23 @@ pub fn CommandStack.add_station(
     invariant @bytes(plant).size
       <= (old self).bytes(plant).size + command_bytes(plant, wanted[..start]).size
     invariant selects(plant, @ids, windows, wanted[..start])
+    invariant every id: CommandId {
+      @ids.has(id) == ((old @ids).has(id) or wanted[..start].has(id))
+    }
+
+    invariant every i in start..at { not cuts[i] }
+    invariant if is_ample { is_partway(old self, self, wanted, start) }
 
     if is_cut {
       spec earlier = @ids
       spec earlier_windows = windows
+      spec before = self
+      proof piece_fits(plant, wanted, start, at + 1)
       windows.push(@add_window(plant, wanted[start..at + 1]))
+      prove if is_ample { is_partway(old self, self, wanted, at + 1) } by {
+        one_more_piece(old self, before, self, wanted, start, at + 1)
+      }
+
       proof one_more_window(
         plant,
         earlier,
@@ -95,7 +126,13 @@ pub fn CommandStack.add_station(
 
   spec earlier = @ids
   spec earlier_windows = windows
+  spec before = self
+  proof piece_fits(plant, wanted, start, wanted.size)
   windows.push(@add_window(plant, wanted[start..]))
+  prove if is_ample { is_partway(old self, self, wanted, wanted.size) } by {
+    one_more_piece(old self, before, self, wanted, start, wanted.size)
+  }
+
   proof one_more_window(
     plant,
     earlier,
@@ -112,9 +149,20 @@ pub fn CommandStack.add_station(
 // to be shared. Those with the most bytes come first.
 fn CommandStack.runs_to_share(self, plant: Plant, wanted: [CommandId]) -> List<SharedRun> {
   proved require @can_hold(plant, wanted)
+  claim result.size <= wanted.count(id => @ids.has(id))
+  claim if @is_indexed() {
+    every i in 1..wanted.size { has_edge(result, i) or @can_stay_joined(wanted, i) }
+  }
 
   var runs = List<SharedRun>(), start = 0
   while start < wanted.size {
+    invariant 0 <= start <= wanted.size and runs.size <= wanted[..start].count(id => @ids.has(id))
+    invariant if @is_indexed() {
+      every i in 1..min(start + 1, wanted.size) {
+        has_edge(runs, i) or @can_stay_joined(wanted, i) or (i == start and @slot(wanted[i]) >= 0)
+      }
+    }
+
     found = @find_copy(wanted[start..])
 
     // A first run that's on top of the stack is shared for free, as the rest is pushed next to it.
@@ -139,15 +187,25 @@ fn choose_cuts(command_count: Int, runs: [SharedRun], max_cuts: Int) -> List<Boo
   claim result.size == command_count - 1
   claim result.count_of(true) <= max(max_cuts, 0)
 
+  spec is_ample = max_cuts + 1 >= windows_to_share(command_count, runs.size)
+  claim if is_ample {
+    every i in 1..command_count { result[i - 1] or not has_edge(runs, i) }
+  }
+
   var cuts = List.filled(command_count - 1, false), spare = max_cuts
-  for run in runs {
-    invariant cuts.size == command_count - 1 and cuts.count_of(true) + spare <= max_cuts
+  for at, run in runs {
+    invariant cuts.size == command_count - 1 and cuts.count_of(true) + spare == max_cuts
+    invariant spare >= max_cuts - 2 * at
+    invariant if is_ample {
+      every i in 1..command_count { cuts[i - 1] or not has_edge(runs[..at], i) }
+    }
 
     before = run.start - 1
     after = before + run.count
     cuts_before = cuts.get(before) == false
     cuts_after = cuts.get(after) == false
     needed = Int(cuts_before) + Int(cuts_after)
+    proof uncut_places(cuts, before, after)
     if needed > spare { continue }
 
     if cuts_before { cuts[before] = true }
@@ -165,13 +223,27 @@ fn CommandStack.add_window(edit self, plant: Plant, wanted: [CommandId]) -> Wind
   claim @bytes(plant).size <= (old self).bytes(plant).size + command_bytes(plant, wanted).size
   claim covers_whole_slots(plant, @ids, result)
   claim slots_hold(@ids, slots_under(plant, @ids, result), wanted)
+  claim every id: CommandId { @ids.has(id) == ((old @ids).has(id) or wanted.has(id)) }
+  claim adds_piece(old self, self, wanted)
 
   found = @find_copy(wanted)
   is_usable = found.count == wanted.size or @is_on_top(found)
   reused = if is_usable { found } else { Run { start: @ids.size, count: 0 } }
   missing = wanted[reused.count..]
+  spec is_simple = @is_indexed() and @is_one_piece(wanted)
+  prove if is_simple {
+    reused.count == found.count and every id in missing { @slot(id) < 0 }
+  } by {
+    rest_is_new(self, wanted, found.count)
+  }
+
   for at, id in missing {
     invariant @has_true_offsets(plant) and @ids == old @ids + missing[..at]
+    invariant every other: CommandId {
+      missing[..at].has(other) or @slot(other) == (old self).slot(other)
+    }
+
+    invariant if is_simple { @is_indexed() }
 
     @push(plant, id)
   }
@@ -191,6 +263,13 @@ fn CommandStack.find_copy(self, wanted: [CommandId]) -> Run {
       and @ids[result.start..result.start + result.count] == wanted[..result.count]
   }
 
+  claim if @is_indexed() {
+    (result.count > 0) == (@slot(wanted[0]) >= 0)
+      and (every i in 0..result.count { @slot(wanted[i]) == result.start + i })
+      and (result.count == wanted.size
+        or @slot(wanted[result.count]) != result.start + result.count)
+  }
+
   pair = if wanted is [first, second, ..] { @pair_at.get((first, second)) } else { none }
   start = pair else @single_at.get(wanted[0]) else @ids.size
 
@@ -204,6 +283,8 @@ fn CommandStack.is_on_top(self, run: Run) -> Bool { run.start + run.count == @id
 fn CommandStack.push(edit self, plant: Plant, id: CommandId) {
   proved require @has_true_offsets(plant), @can_hold(plant, [id])
   claim @has_true_offsets(plant) and @ids == old @ids + [id]
+  claim every other: CommandId { other == id or @slot(other) == (old self).slot(other) }
+  claim if (old self).is_indexed() and (old self).slot(id) < 0 { @is_indexed() }
 
   if @ids.last() is some(below) { @pair_at[(below, id)] = @ids.size - 1 }
   @single_at[id] = @ids.size

@@ -16,8 +16,9 @@ import ./command_stack { CommandStack }
 import ./plant { CommandId, Plant, Station, size_without_reuse_is_listed, total_size }
 import ./proofs/slots { selected_is_delivered, still_selects }
 import ./rules {
-  command_bytes, delivers, fewest_windows, has_room, is_safe, listed_commands, listed_readings,
-  peak_use, reading_bytes, selects, selects_all, spares_commands, spares_readings, windows_used,
+  command_bytes, delivers, fewest_windows, has_ample_windows, has_no_repeats, has_room, is_needed,
+  is_safe, listed_commands, listed_readings, peak_use, reading_bytes, selects, selects_all,
+  spares_commands, spares_readings, windows_used,
 }
 import ./window { Window }
 
@@ -54,6 +55,9 @@ pub fn plan(plant: Plant) -> Layout {
 
   claim if succeeds { result.size <= peak_use(plant, 0) }
 
+  // With ample windows, no command is sent twice.
+  claim if succeeds and has_ample_windows(plant) { has_no_repeats(result.commands) }
+
   for station in plant.stations { check_windows(station) }
 
   proof size_without_reuse_is_listed(plant)
@@ -71,6 +75,9 @@ pub fn plan(plant: Plant) -> Layout {
       selects(plant, stack.ids, tables[i].commands, plant.stations[i].commands)
     }
 
+    invariant every id: CommandId { stack.ids.has(id) == is_needed(plant, at, id) }
+    invariant if has_ample_windows(plant) { stack.is_indexed() }
+
     // Each station that's done reads below the place where its own readings will start.
     invariant every i in at..tables.size {
       reads_below(tables[i], size - listed_readings(plant.stations[..i + 1]))
@@ -82,6 +89,8 @@ pub fn plan(plant: Plant) -> Layout {
         <= plant.stations[i].max_windows
     }
 
+    prove station.commands.count(id => stack.ids.has(id))
+      == station.commands.count(id => is_needed(plant, at + 1, id))
     spec earlier = stack.ids
     max_windows = station.max_windows - Int(not station.readings.is_empty())
     tables[at].commands = stack.add_station(plant, station.commands, max_windows)

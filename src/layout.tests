@@ -88,6 +88,24 @@ test "with windows to spare, the message is as short as any could be" (
   expect plan(plant).size == shortest_possible(plant)
 }
 
+// The claims about sharing only apply to a plant with ample windows, and this has just enough.
+fn with_ample_windows(plant: Plant) -> Plant {
+  var stations = copy plant.stations
+  for at, edit station in stations {
+    later = plant.stations[at + 1..].flat_map(next => next.commands)
+    shared_count = station.commands.count(id => later.has(id))
+    station.max_windows =
+      min(station.commands.size, 2 * shared_count + 1) + min(station.readings.size, 1)
+  }
+
+  Plant.of(plant.commands, stations) else panic("its fields are the same")
+}
+
+test "with just enough windows, each command is sent exactly once" (stations: List<StationShape>) {
+  plant = with_ample_windows(sample_plant(stations))
+  expect plan(plant).commands.sorted() == List.filled_by(plant.commands.size, id => CommandId(id))
+}
+
 test "however few the windows, only commands that are sent again make the message longer" (
   stations: List<StationShape>,
 ) {

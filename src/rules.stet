@@ -168,6 +168,29 @@ pub spec fn fewest_windows(station: Station) -> Int {
   min(station.commands.size, 1) + min(station.readings.size, 1)
 }
 
+// Whether the station at `first`, or a later one, takes this command.
+pub spec fn is_needed(plant: Plant, first: Int, id: Int) -> Bool {
+  any at in max(first, 0)..plant.stations.size {
+    any listed in plant.stations[at].commands { listed == id }
+  }
+}
+
+// The most windows that sharing can call for: one for each command that a later station takes too,
+// and one for each gap around those, but never more than one for each command.
+pub spec fn windows_to_share(command_count: Int, shared_count: Int) -> Int {
+  min(command_count, 2 * shared_count + 1)
+}
+
+pub spec fn has_ample_windows(plant: Plant) -> Bool {
+  every at, station in plant.stations {
+    station.max_windows
+      >= min(station.readings.size, 1) + windows_to_share(
+        station.commands.size,
+        station.commands.count(id => is_needed(plant, at + 1, id)),
+      )
+  }
+}
+
 // The bytes on these stations' lists of commands. A shared command counts on each list that has it.
 pub spec fn listed_commands(plant: Plant, stations: [Station]) -> Int {
   stations.sum(station => command_bytes(plant, station.commands).size)
