@@ -17,8 +17,8 @@ import ./plant { CommandId, Plant, Station, size_without_reuse_is_listed, total_
 import ./proofs/slots { selected_is_delivered, still_selects }
 import ./rules {
   command_bytes, delivers, fewest_windows, has_ample_windows, has_no_repeats, has_room, is_needed,
-  is_safe, listed_commands, listed_readings, peak_use, reading_bytes, selects, selects_all,
-  spares_commands, spares_readings, windows_used,
+  is_safe, listed_commands, listed_readings, needed_commands, peak_need, peak_use, size_of,
+  all_exist, reading_bytes, selects, selects_all, spares_commands, spares_readings, windows_used,
 }
 import ./window { Window }
 
@@ -55,8 +55,10 @@ pub fn plan(plant: Plant) -> Layout {
 
   claim if succeeds { result.size <= peak_use(plant, 0) }
 
-  // With ample windows, no command is sent twice.
-  claim if succeeds and has_ample_windows(plant) { has_no_repeats(result.commands) }
+  // With ample windows, no command is sent twice, and the message has no byte to spare.
+  claim if succeeds and has_ample_windows(plant) {
+    has_no_repeats(result.commands) and result.size == peak_need(plant, 0)
+  }
 
   for station in plant.stations { check_windows(station) }
 
@@ -76,7 +78,7 @@ pub fn plan(plant: Plant) -> Layout {
     }
 
     invariant every id: CommandId { stack.ids.has(id) == is_needed(plant, at, id) }
-    invariant if has_ample_windows(plant) { stack.is_indexed() }
+    invariant if has_ample_windows(plant) { stack.is_indexed() and size == peak_need(plant, at) }
 
     // Each station that's done reads below the place where its own readings will start.
     invariant every i in at..tables.size {
@@ -98,6 +100,10 @@ pub fn plan(plant: Plant) -> Layout {
       selects(plant, stack.ids, tables[i].commands, plant.stations[i].commands)
     } by {
       still_selects(plant, earlier, stack.ids, tables[i].commands, plant.stations[i].commands)
+    }
+
+    prove if has_ample_windows(plant) { stack.bytes(plant).size == needed_commands(plant, at) } by {
+      holds_what_is_needed(plant, stack.ids, at)
     }
 
     // At this station, the message has to hold its commands and those of the later stations, as

@@ -18,8 +18,8 @@ pub spec fn is_command_list(ids: [CommandId], command_count: Int) -> Bool {
   all_exist(ids, command_count) and has_no_repeats(ids)
 }
 
-pub spec fn size_of(commands: [Field], id: CommandId) -> Int {
-  if id < commands.size { commands[id].value.size } else { 0 }
+pub spec fn size_of(commands: [Field], id: Int) -> Int {
+  if 0 <= id < commands.size { commands[id].value.size } else { 0 }
 }
 
 // The sum of every field on every station's list.
@@ -209,6 +209,22 @@ pub spec fn peak_use(plant: Plant, first: Int) -> Int {
   in_use =
     listed_commands(plant, plant.stations[first..]) + listed_readings(plant.stations[..first + 1])
   max(in_use, peak_use(plant, first + 1))
+}
+
+// The bytes of the commands that the station at `first` or a later one takes, each counted once.
+pub spec fn needed_commands(plant: Plant, first: Int) -> Int {
+  range_list(0, plant.commands.size)
+    .sum(id => if is_needed(plant, first, id) { size_of(plant.commands, id) } else { 0 })
+}
+
+// This is `peak_use` with each command counted once. All of those bytes have to be in the message
+// at the same time, so no layout could be shorter.
+pub spec fn peak_need(plant: Plant, first: Int) -> Int {
+  decreases plant.stations.size - first
+
+  if not 0 <= first < plant.stations.size { return 0 }
+  needed = needed_commands(plant, first) + listed_readings(plant.stations[..first + 1])
+  max(needed, peak_need(plant, first + 1))
 }
 
 // Whether the controller finds these readings in the message, where the table says they are.

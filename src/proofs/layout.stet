@@ -45,3 +45,35 @@ proof fn stacks_are_apart(plant: Plant, tables: [WindowTable], size: Int) {
     every j in 0..i { spares_readings(tables[i], tables[j]) }
   }
 }
+
+spec fn size_if_sent(plant: Plant, sent: [CommandId], id: Int) -> Int {
+  if any other in sent { other == id } { size_of(plant.commands, id) } else { 0 }
+}
+
+// A list with no repeats can be added up by going through the plant's commands.
+proof fn each_counts_once(plant: Plant, sent: [CommandId]) {
+  require all_exist(sent, plant.commands.size), has_no_repeats(sent)
+  decreases sent.size
+
+  spec all = range_list(0, plant.commands.size)
+  claim command_bytes(plant, sent).size == all.sum(id => size_if_sent(plant, sent, id))
+
+  if sent.last() is some(last) {
+    spec earlier = sent[..sent.size - 1]
+    each_counts_once(plant, earlier)
+    sum_differs_at(
+      all,
+      last,
+      id => size_if_sent(plant, earlier, id),
+      id => size_if_sent(plant, sent, id),
+    )
+  }
+}
+
+proof fn holds_what_is_needed(plant: Plant, sent: [CommandId], first: Int) {
+  require all_exist(sent, plant.commands.size), has_no_repeats(sent)
+  require every id: CommandId { sent.has(id) == is_needed(plant, first, id) }
+  claim command_bytes(plant, sent).size == needed_commands(plant, first)
+
+  each_counts_once(plant, sent)
+}
