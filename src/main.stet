@@ -6,10 +6,12 @@ must not panic
 import cli
 import io
 import system
-import ./layout { plan }
+import ./layout { Layout, plan }
 import ./parse
 import ./pass { simulate_pass }
+import ./plant { Plant }
 import ./report
+import ./rules { is_safe, selects_all }
 import ./trace { write_trace }
 
 // Maps a plant's fields into one message. Reads standard input if there's no FILE.
@@ -21,7 +23,43 @@ fn report_error(exit_code: u8, message: Str) -> u8 {
   io.report(exit_code, "plant-image: {system.unquoted_line(message)}")
 }
 
+fn print_tables(plant: Plant, layout: Layout) fails io.Error {
+  proved require is_safe(plant, layout), selects_all(plant, layout)
+  claim if succeeds {
+    io.printed() == report.summary(plant, layout) + report.window_tables(plant, layout)
+  }
+
+  io.with_stdout(add => {
+    add(report.summary(plant, layout))
+    add(report.window_tables(plant, layout))
+  })
+}
+
+fn print_trace(plant: Plant, layout: Layout) fails io.Error {
+  proved require is_safe(plant, layout), selects_all(plant, layout)
+
+  pass = simulate_pass(plant, layout)
+  io.with_stdout(add => write_trace(plant, layout, pass, add))
+}
+
 fn main() -> u8 {
+  // What's printed is the layout that was planned for the plant that was read, so a plant that's
+  // refused gets none.
+  claim before plan(planned) { last parse.parse(_) returned parsed and parsed == planned }
+  claim before print_tables(shown, tables) {
+    last plan(planned) returned laid_out and planned == shown and laid_out == tables
+  }
+
+  claim before print_trace(shown, traced) {
+    last print_tables(plant: shown, layout: traced) returned _
+  }
+
+  claim if result == 0 {
+    after plan(_) returned _ { print_trace returned _ }
+  }
+
+  claim never uses Stdout except [cli.read, cli.report, print_tables, print_trace]
+
   options = cli.read<Options>("plant-image") catch e { return cli.report(e) }
   input = io.reader_or_stdin(options.file?.path()).read_all() catch e {
     return report_error(2, "{e}")
@@ -36,11 +74,10 @@ fn main() -> u8 {
     return report_error(1, "station {e.station} needs {needed}, but supports {e.supported}")
   }
 
-  io.with_stdout(add => {
-    add(report.summary(plant, layout))
-    add(report.window_tables(plant, layout))
-    write_trace(plant, layout, simulate_pass(plant, layout), add)
-  }) catch e {
+  {
+    print_tables(plant, layout)
+    print_trace(plant, layout)
+  } catch e {
     return report_error(3, "the output is incomplete: {e}")
   }
 

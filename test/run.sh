@@ -23,6 +23,11 @@ printf 'station a windows 2\ncommand x 2\nreading y 1\n' > in
 expect_exit 0 "$PROGRAM" in
 expect_text out 'with no reuse'
 
+if [ -w /dev/full ]; then
+  expect_exit 3 sh -c '"$PROGRAM" in > /dev/full'
+  expect_text err 'the output is incomplete'
+fi
+
 echo 'sensor x 1' > in
 expect_exit 1 "$PROGRAM" in
 expect_text err 'line 1: expected'
