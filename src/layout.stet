@@ -62,10 +62,48 @@ pub fn plan(plant: Plant) -> Layout {
 
   for station in plant.stations { check_windows(station) }
 
-  proof size_without_reuse_is_listed(plant)
+  var layout = place_commands(plant)
+  place_readings(plant.stations, layout.size, edit layout.tables)
+  proof stacks_are_apart(plant, layout.tables, layout.size)
+  prove every i, station in plant.stations {
+    delivers(
+      command_bytes(plant, layout.commands),
+      layout.tables[i].commands,
+      command_bytes(plant, station.commands),
+    )
+  } by {
+    selected_is_delivered(plant, layout.commands, layout.tables[i].commands, station.commands)
+  }
+
+  proof peak_is_within_total(plant, 0)
+  layout
+}
+
+// A window maps in one direction, so a station needs one for each kind of field that it has.
+fn check_windows(station: Station) {
+  needed = Int(not station.commands.is_empty()) + Int(not station.readings.is_empty())
+  if station.max_windows < needed {
+    fail TooFewWindows { station: station.name, needed, supported: station.max_windows }
+  }
+}
+
+// Returns a layout that has room for the readings, but no windows for them yet.
+fn place_commands(plant: Plant) -> Layout {
+  proved require every station in plant.stations { station.max_windows >= fewest_windows(station) }
+  claim never panics
+  claim terminates
+  claim selects_all(plant, result)
+  claim command_bytes(plant, result.commands).size <= result.size <= peak_use(plant, 0)
+  claim listed_readings(plant.stations) <= result.size
+  claim every i, table in result.tables { leaves_room(table, plant.stations, i, result.size) }
+  claim if has_ample_windows(plant) {
+    has_no_repeats(result.commands) and result.size == peak_need(plant, 0)
+  }
+
+  proof sizes_fit(plant)
   var stack = CommandStack.new(), size = 0
   var tables = List.filled(plant.stations.size, WindowTable { commands: [], readings: none })
-  var readings_size = plant.stations.sum(station => total_size(station.readings))
+  var readings_size = all_readings_size(plant.stations)
   for at, station in reverse plant.stations {
     invariant readings_size == listed_readings(plant.stations[..at])
     invariant stack.bytes(plant).size <= listed_commands(plant, plant.stations[at..])
@@ -80,17 +118,11 @@ pub fn plan(plant: Plant) -> Layout {
     invariant every id: CommandId { stack.ids.has(id) == is_needed(plant, at, id) }
     invariant if has_ample_windows(plant) { stack.is_indexed() and size == peak_need(plant, at) }
 
-    // Each station that's done reads below the place where its own readings will start.
-    invariant every i in at..tables.size {
-      reads_below(tables[i], size - listed_readings(plant.stations[..i + 1]))
-    }
+    invariant tables.size == plant.stations.size
+      and every table in tables { table.readings is none }
+    invariant every i in at..tables.size { leaves_room(tables[i], plant.stations, i, size) }
 
-    // It also has a window left for those readings.
-    invariant every i in at..tables.size {
-      tables[i].commands.size + min(plant.stations[i].readings.size, 1)
-        <= plant.stations[i].max_windows
-    }
-
+    proof sizes_at_station(plant, at)
     prove station.commands.count(id => stack.ids.has(id))
       == station.commands.count(id => is_needed(plant, at + 1, id))
     spec earlier = stack.ids
@@ -108,30 +140,19 @@ pub fn plan(plant: Plant) -> Layout {
 
     // At this station, the message has to hold its commands and those of the later stations, as
     // well as its readings and those of the earlier ones.
-    prove stack.bytes(plant).size <= listed_commands(plant, plant.stations)
-    prove readings_size <= listed_readings(plant.stations)
     size = max(size, stack.size() + readings_size)
     readings_size -= total_size(station.readings)
   }
 
-  place_readings(plant.stations, size, edit tables)
-  proof stacks_are_apart(plant, tables, size)
-  prove every i, station in plant.stations {
-    delivers(stack.bytes(plant), tables[i].commands, command_bytes(plant, station.commands))
-  } by {
-    selected_is_delivered(plant, stack.ids, tables[i].commands, station.commands)
-  }
-
-  proof peak_is_within_total(plant, 0)
   Layout { size, commands: stack.ids, tables }
 }
 
-// A window maps in one direction, so a station needs one for each kind of field that it has.
-fn check_windows(station: Station) {
-  needed = Int(not station.commands.is_empty()) + Int(not station.readings.is_empty())
-  if station.max_windows < needed {
-    fail TooFewWindows { station: station.name, needed, supported: station.max_windows }
-  }
+fn all_readings_size(stations: [Station]) -> Int {
+  proved require listed_readings(stations) <= Int.max_value()
+  claim never panics
+  claim result == listed_readings(stations)
+
+  stations.sum(station => total_size(station.readings))
 }
 
 fn place_readings(stations: [Station], message_size: Int, edit tables: [WindowTable]) {

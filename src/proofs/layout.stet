@@ -5,6 +5,15 @@ spec fn reads_below(table: WindowTable, limit: Int) -> Bool {
   every window in table.commands { window.offset + window.size <= limit }
 }
 
+// Whether a station has no readings' window yet, but has one left for them, and reads below the
+// place where they will start.
+spec fn leaves_room(table: WindowTable, stations: [Station], at: Int, message_size: Int) -> Bool {
+  0 <= at < stations.size
+    and table.readings is none
+    and table.commands.size + min(stations[at].readings.size, 1) <= stations[at].max_windows
+    and reads_below(table, message_size - listed_readings(stations[..at + 1]))
+}
+
 // Whether a station's readings are right below those of the station before it.
 spec fn is_stacked(table: WindowTable, stations: [Station], at: Int, message_size: Int) -> Bool {
   if not 0 <= at < stations.size { return false }
@@ -15,6 +24,29 @@ spec fn is_stacked(table: WindowTable, stations: [Station], at: Int, message_siz
   } else {
     stations[at].readings.size == 0
   }
+}
+
+proof fn sizes_fit(plant: Plant) {
+  claim 0 <= listed_readings(plant.stations) <= Int.max_value()
+
+  size_without_reuse_is_listed(plant)
+}
+
+// How the totals change at one station, and why they can't overflow there.
+proof fn sizes_at_station(plant: Plant, at: Int) {
+  require 0 <= at < plant.stations.size
+
+  spec stations = plant.stations
+  spec commands = listed_commands(plant, stations[at..])
+  spec readings = listed_readings(stations[..at + 1])
+  claim commands
+    == command_bytes(plant, stations[at].commands).size + listed_commands(plant, stations[at + 1..])
+  claim readings == listed_readings(stations[..at]) + reading_bytes(stations[at].readings).size
+  claim 0 <= commands
+    and 0 <= listed_readings(stations[..at])
+    and commands + readings <= Int.max_value()
+
+  size_without_reuse_is_listed(plant)
 }
 
 proof fn peak_is_within_total(plant: Plant, first: Int) {
