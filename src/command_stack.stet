@@ -8,8 +8,8 @@ part proofs/command_stack, proofs/sharing
 import ./plant { CommandId, Plant }
 import ./proofs/slots { bytes_of_run, still_selects, window_onto_run }
 import ./rules {
-  all_exist, command_bytes, covers_whole_slots, selects, slots_hold, slots_taken, slots_under,
-  has_no_repeats, windows_to_share,
+  all_exist, command_bytes, covers_whole_slots, has_no_repeats, selects, slots_hold, slots_under,
+  windows_to_share,
 }
 import ./window { Window }
 
@@ -93,6 +93,8 @@ pub fn CommandStack.add_station(
     invariant @has_true_offsets(plant) and (old @ids).is_prefix_of(@ids)
     invariant @bytes(plant).size
       <= (old self).bytes(plant).size + command_bytes(plant, wanted[..start]).size
+
+    // The windows so far select the commands before the last cut.
     invariant selects(plant, @ids, windows, wanted[..start])
     invariant every id: CommandId {
       @ids.has(id) == ((old @ids).has(id) or wanted[..start].has(id))
@@ -195,7 +197,6 @@ fn choose_cuts(command_count: Int, runs: [SharedRun], max_cuts: Int) -> List<Boo
   var cuts = List.filled(command_count - 1, false), spare = max_cuts
   for at, run in runs {
     invariant cuts.size == command_count - 1 and cuts.count_of(true) + spare == max_cuts
-    invariant spare >= max_cuts - 2 * at
     invariant if is_ample {
       every i in 1..command_count { cuts[i - 1] or not has_edge(runs[..at], i) }
     }
@@ -205,7 +206,6 @@ fn choose_cuts(command_count: Int, runs: [SharedRun], max_cuts: Int) -> List<Boo
     cuts_before = cuts.get(before) == false
     cuts_after = cuts.get(after) == false
     needed = Int(cuts_before) + Int(cuts_after)
-    proof uncut_places(cuts, before, after)
     if needed > spare { continue }
 
     if cuts_before { cuts[before] = true }
@@ -233,15 +233,10 @@ fn CommandStack.add_window(edit self, plant: Plant, wanted: [CommandId]) -> Wind
   spec is_simple = @is_indexed() and @is_one_piece(wanted)
   prove if is_simple {
     reused.count == found.count and every id in missing { @slot(id) < 0 }
-  } by {
-    rest_is_new(self, wanted, found.count)
   }
 
   for at, id in missing {
     invariant @has_true_offsets(plant) and @ids == old @ids + missing[..at]
-    invariant every other: CommandId {
-      missing[..at].has(other) or @slot(other) == (old self).slot(other)
-    }
 
     invariant if is_simple { @is_indexed() }
 

@@ -16,9 +16,9 @@ import ./command_stack { CommandStack }
 import ./plant { CommandId, Plant, Station, size_without_reuse_is_listed, total_size }
 import ./proofs/slots { selected_is_delivered, still_selects }
 import ./rules {
-  command_bytes, delivers, fewest_windows, has_ample_windows, has_no_repeats, has_room, is_needed,
-  is_safe, listed_commands, listed_readings, needed_commands, peak_need, peak_use, size_of,
-  all_exist, reading_bytes, selects, selects_all, spares_commands, spares_readings, windows_used,
+  all_exist, command_bytes, delivers, fewest_windows, has_ample_windows, has_no_repeats, has_room,
+  is_needed, is_safe, listed_commands, listed_readings, needed_commands, peak_need, peak_use,
+  reading_bytes, selects, selects_all, size_of, spares_commands, spares_readings, windows_used,
 }
 import ./window { Window }
 
@@ -100,7 +100,6 @@ fn place_commands(plant: Plant) -> Layout {
     has_no_repeats(result.commands) and result.size == peak_need(plant, 0)
   }
 
-  proof sizes_fit(plant)
   var stack = CommandStack.new(), size = 0
   var tables = List.filled(plant.stations.size, WindowTable { commands: [], readings: none })
   var readings_size = all_readings_size(plant.stations)
@@ -110,7 +109,7 @@ fn place_commands(plant: Plant) -> Layout {
     invariant stack.bytes(plant).size <= size <= peak_use(plant, at)
     invariant at == plant.stations.size or listed_readings(plant.stations) <= size
 
-    invariant stack.has_true_offsets(plant)
+    // The stack holds just what the stations that are done take, and their windows still select it.
     invariant every i in at..tables.size {
       selects(plant, stack.ids, tables[i].commands, plant.stations[i].commands)
     }

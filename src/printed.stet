@@ -3,7 +3,7 @@ import codec
 import ./layout { Layout, WindowTable }
 import ./plant { Field, Plant, Station }
 import ./rules {
-  are_apart, listed_commands, listed_readings, reading_bytes, slot_start, slots_taken, windows_used,
+  listed_commands, listed_readings, reading_bytes, slot_start, slots_taken, windows_used,
 }
 import ./window { Window }
 

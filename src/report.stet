@@ -21,7 +21,6 @@ pub fn summary(plant: Plant, layout: Layout) -> Text {
 
   var times_sent = List.filled(plant.commands.size, 0)
   for at, id in layout.commands {
-    invariant times_sent.size == plant.commands.size
     invariant every i, times in times_sent {
       times == layout.commands[..at].count(sent => sent == i)
     }

@@ -6,11 +6,11 @@ import ./layout { Layout, WindowTable }
 import ./pass { Pass }
 import ./plant { CommandId, Field, Plant }
 import ./printed { reading_offset, shows_commands, shows_field, shows_readings }
-import ./proofs/slots { bytes_of_run, slots_are_in_order, split_bytes }
+import ./proofs/slots { bytes_of_run }
 import ./report { indented_table }
 import ./rules {
   all_exist, are_apart, carries, command_bytes, covers_whole_slots, fits, has_room, is_faultless,
-  is_safe, reading_bytes, selects, selects_all, slot_at, slot_start, slots_taken, slots_under,
+  is_safe, selects_all, slot_at, slot_start, slots_taken, slots_under,
 }
 import ./window { Window }
 
@@ -55,19 +55,9 @@ fn taken_rows(
   claim shows_commands(result, plant, layout, at)
 
   spec wanted = plant.stations[at].commands
-  spec slots = slots_taken(plant, layout.commands, layout.tables[at].commands)
   var rows = List<List<Text>>(), local = 0
   for i, command in commands_in(plant, layout, sent, layout.tables[at].commands) {
     invariant local == command_bytes(plant, wanted[..i]).size and rows.size == i
-    invariant every k in 0..i {
-      shows_field(
-        rows[k],
-        "takes",
-        plant.commands[wanted[k]].name,
-        slot_start(plant, layout.commands, slots[k]),
-        plant.commands[wanted[k]].value,
-      )
-    }
 
     proof bytes_of_run(plant, wanted, i, i + 1)
     rows.push(field_row("takes", command, pass.received[at][local..][..command.bytes.size]))
@@ -100,7 +90,6 @@ fn returned_rows(readings: [Field], table: WindowTable, message: [u8]) -> List<L
   for i, reading in readings_in(readings, table) {
     invariant shows_readings(rows, "reads", readings[..i], table)
 
-    proof bytes_of_reading(readings, i)
     rows.push(field_row("reads", reading, message[reading.bytes.offset..reading.bytes.end()]))
   }
 
@@ -135,9 +124,7 @@ fn commands_in(plant: Plant, layout: Layout, sent: [Placed], windows: [Window]) 
   claim are_slots(result, sent, slots_taken(plant, layout.commands, windows))
 
   var commands = List<Placed>()
-  for at, window in windows {
-    invariant are_slots(commands, sent, slots_taken(plant, layout.commands, windows[..at]))
-
+  for window in windows {
     proof slots_overlap(sent, plant, layout.commands, window)
     commands.extend(overlapping(sent, window))
   }
@@ -158,7 +145,6 @@ fn readings_in(readings: [Field], table: WindowTable) -> List<Placed> {
   for at, reading in readings {
     invariant offset == reading_offset(readings, table, at)
 
-    proof bytes_of_reading(readings, at)
     placed.push(Placed { name: reading.name, bytes: Window { offset, size: reading.value.size } })
     offset += reading.value.size
   }

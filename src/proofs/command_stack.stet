@@ -20,14 +20,10 @@ proof fn one_more_window(
     == command_bytes(plant, wanted[..start]).size + command_bytes(plant, wanted[start..]).size
 
   still_selects(plant, ids, longer, windows, wanted[..start])
-  prove slots_taken(plant, longer, windows + [window])
-    == slots_taken(plant, longer, windows) + slots_under(plant, longer, window)
 }
 
 proof fn piece_fits(plant: Plant, wanted: [CommandId], start: Int, end: Int) {
   require 0 <= start <= end <= wanted.size
   claim command_bytes(plant, wanted[..start]).size + command_bytes(plant, wanted[start..end]).size
     <= command_bytes(plant, wanted).size
-
-  bytes_of_run(plant, wanted, start, end)
 }

@@ -26,12 +26,6 @@ spec fn is_stacked(table: WindowTable, stations: [Station], at: Int, message_siz
   }
 }
 
-proof fn sizes_fit(plant: Plant) {
-  claim 0 <= listed_readings(plant.stations) <= Int.max_value()
-
-  size_without_reuse_is_listed(plant)
-}
-
 // How the totals change at one station, and why they can't overflow there.
 proof fn sizes_at_station(plant: Plant, at: Int) {
   require 0 <= at < plant.stations.size

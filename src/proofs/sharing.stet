@@ -66,22 +66,4 @@ proof fn one_more_piece(
   require is_partway(first, before, wanted, start), adds_piece(before, after, wanted[start..end])
   require every i in start + 1..end { first.can_stay_joined(wanted, i) }
   claim is_partway(first, after, wanted, end)
-
-  prove every i in start + 1..end { before.joins(wanted[i - 1], wanted[i]) }
-  prove before.is_one_piece(wanted[start..end])
-}
-
-// In one piece, only new commands follow a new one.
-proof fn rest_is_new(stack: CommandStack, wanted: [CommandId], from: Int) {
-  require stack.is_one_piece(wanted), 0 <= from <= wanted.size
-  require from == wanted.size or stack.slot(wanted[from]) < 0
-  decreases wanted.size - from
-  claim every i in from..wanted.size { stack.slot(wanted[i]) < 0 }
-
-  if from < wanted.size { rest_is_new(stack, wanted, from + 1) }
-}
-
-proof fn uncut_places(cuts: [Bool], a: Int, b: Int) {
-  require a != b
-  claim cuts.count_of(true) + Int(cuts.get(a) == false) + Int(cuts.get(b) == false) <= cuts.size
 }

@@ -1,8 +1,8 @@
 // Lemmas about commands that are packed one after another, and the windows onto them.
 import ../plant { CommandId, Plant }
 import ../rules {
-  all_exist, command_bytes, covered, covers_whole_slots, delivers, fits, selects, slot_at,
-  slot_start, slots_hold, slots_taken, slots_under,
+  all_exist, command_bytes, covers_whole_slots, delivers, selects, slot_at, slot_start, slots_taken,
+  slots_under,
 }
 import ../window { Window }
 
@@ -27,11 +27,7 @@ pub proof fn slot_at_its_start(plant: Plant, sent: [CommandId], slot: Int) {
   require all_exist(sent, plant.commands.size), 0 <= slot <= sent.size
   claim slot_at(plant, sent, slot_start(plant, sent, slot)) == slot
 
-  if slot < sent.size {
-    split_bytes(plant, sent, sent.size - 1)
-    split_bytes(plant, sent[..sent.size - 1], slot)
-    slot_at_its_start(plant, sent[..sent.size - 1], slot)
-  }
+  if slot < sent.size { slot_at_its_start(plant, sent[..sent.size - 1], slot) }
 }
 
 pub proof fn window_onto_run(
@@ -49,7 +45,6 @@ pub proof fn window_onto_run(
 
   bytes_of_run(plant, sent, start, end)
   slot_at_its_start(plant, sent, start)
-  slot_at_its_start(plant, sent, end)
 }
 
 pub proof fn slots_are_in_order(plant: Plant, sent: [CommandId], low: Int, high: Int) {
@@ -64,7 +59,6 @@ proof fn window_stays(plant: Plant, sent: [CommandId], longer: [CommandId], wind
   claim slots_under(plant, longer, window) == slots_under(plant, sent, window)
 
   spec end = window.offset + window.size
-  slots_are_in_order(plant, sent, window.offset, end)
   window_onto_run(
     plant,
     longer,
@@ -112,13 +106,8 @@ pub proof fn selected_is_delivered(
     spec done = slots_taken(plant, sent, earlier).size
     spec start = slot_at(plant, sent, window.offset)
     spec end = slot_at(plant, sent, window.offset + window.size)
-    slots_are_in_order(plant, sent, window.offset, window.offset + window.size)
-    prove slots_taken(plant, sent, windows)
-      == slots_taken(plant, sent, earlier) + range_list(start, end)
-    prove every i in 0..end - start { slots_taken(plant, sent, windows)[done + i] == start + i }
     prove wanted[done..] == sent[start..end]
     selected_is_delivered(plant, sent, earlier, wanted[..done])
     bytes_of_run(plant, sent, start, end)
-    split_bytes(plant, wanted, done)
   }
 }

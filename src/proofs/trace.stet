@@ -45,12 +45,10 @@ proof fn slots_overlap(sent: [Placed], plant: Plant, ids: [CommandId], window: W
 
   spec first = slot_at(plant, ids, window.offset)
   spec end = slot_at(plant, ids, window.offset + window.size)
-  slots_are_in_order(plant, ids, window.offset, window.offset + window.size)
   prove every i, command in sent {
     are_apart(command.bytes, window) == (i < first or i >= end)
   } by {
     slot_is_on_one_side(plant, ids, i, first)
-    slot_is_on_one_side(plant, ids, i, end)
   }
 
   only_these_overlap(sent, window, first, end)
@@ -64,19 +62,4 @@ proof fn slot_is_on_one_side(plant: Plant, ids: [CommandId], slot: Int, edge: In
   } else {
     slot_start(plant, ids, edge) <= slot_start(plant, ids, slot)
   }
-
-  if slot < edge {
-    bytes_of_run(plant, ids, slot + 1, edge)
-  } else {
-    bytes_of_run(plant, ids, edge, slot)
-  }
-}
-
-proof fn bytes_of_reading(readings: [Field], at: Int) {
-  require 0 <= at < readings.size
-
-  spec low = reading_bytes(readings[..at]).size
-  spec high = low + readings[at].value.size
-  claim high == reading_bytes(readings[..at + 1]).size and high <= reading_bytes(readings).size
-  claim reading_bytes(readings)[low..high] == readings[at].value
 }
