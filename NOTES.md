@@ -19,6 +19,8 @@
 3. No station gets more windows than it supports.
 4. The message is never longer than it would be with no reuse.
 5. A plant is only refused for its windows if no layout could serve it.
+6. If every station has ample windows, as README.md defines them, no command is sent twice.
+7. The printed tables and offsets are those of the layout that keeps these rules.
 
 ## Other rules
 - A mistake in the plant's file is reported with its line, and nothing else is printed.

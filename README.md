@@ -67,25 +67,53 @@ NOTES.md explains that choice, and src/layout.stet has a picture of the layout.
 
 ## What's proved
 
-These hold for every plant and every value, in any run that doesn't panic or run out of memory.
+These hold for every plant that has been read, in any run that doesn't run out of memory. The terms
+that the claims use are in src/rules.stet and src/printed.stet.
 
+**The program**
+- It never panics, whatever the input. Reading, planning and the simulated pass always end.
+- The plant that's read lists only commands that exist, no station lists one twice, and no field is
+  empty. That it's the plant which the file describes is only tested.
+
+**The layout**
+- A station's windows cover its own commands, in order, and never another that has the same value.
 - In the simulated pass, every station receives exactly its own commands, so none is overwritten
-  before its last reader has seen it.
+  before its last reader has seen it. No station writes over its own commands either.
 - Every reading is intact in the message that returns, in its station's window.
+- Bytes that carry no command leave the controller as zeros.
 - No station gets more windows than it supports.
-- The message is never longer than it would be with no reuse. Nor is it longer than the most that's
-  in use at one station: the commands that it and later stations list, and the readings that it and
-  earlier ones write.
-- A plant that has been read is refused exactly when a station lacks a window for a direction that
-  it uses.
+- The planner refuses a plant exactly when a station lacks a window for a direction that it uses.
+
+**The message's length**
+- It's never longer than it would be with no reuse. Nor is it longer than the most that's in use at
+  one station: the commands that it and later stations list, and the readings that it and earlier
+  ones write. Both bounds count a shared command once for each station.
+- If every station has ample windows, no command is sent twice, and the length is exactly that peak
+  with each command counted once. A station has ample windows if, besides one for any readings, it
+  has one for each of its commands, or else 2k + 1, where k of its commands are taken by a later
+  station too. All the bytes of that peak are needed at once, so no layout could be shorter. That
+  last step is an argument, and isn't a claim.
+
+**What's printed**
+- The summary and the tables that are printed are those of the layout that was planned. Nothing is
+  printed to standard output for a plant that's refused.
+- The summary is right to the byte: the length, the figure with no reuse, and the "sent N times"
+  lines. So is each "uses N of M" heading.
+- A window table has a row for each of the station's windows, in order, with its offset, size and
+  local offset. This proof stops at the cells, before they're lined up in columns.
+- A station's `takes`, `writes` and `reads` rows have each field's name and value, and the offset
+  that its windows map it to. This proof stops at the rows, before they're put together as a trace.
 
 ## What's only tested
 
-- Reading the plant's file, and printing the tables and the trace. test/replay.py replays the printed
-  tables by itself, on random plants of up to 100,000 stations.
-- With windows to spare, each shared command is sent once, and the message is as short as any could
-  be. When windows are scarce, a heuristic chooses what to share, and may miss the shortest layout.
-- That the program doesn't panic. Indexes and sums that aren't proved safe are checked at run time.
+test/replay.py checks every line of the built program's output, on random plants with up to 100,000
+stations and fields of up to 200,000 bytes, and on plants that must be refused.
 
-A plant of 100,000 stations and 1.2 million fields takes about a second and 300 MB. The simulated pass
+- That the file is read as it's meant, that a file with no mistake reaches the planner, the wording
+  of errors, and the exit codes.
+- Lining up the columns, putting the trace together, its two dumps and its "over" notes.
+- Sharing when any station is short of windows. A heuristic then chooses what to share, and may miss
+  the shortest layout. Only the commands that are sent again make the message longer.
+
+A plant of 100,000 stations and 1.2 million fields takes a second or two and under 400 MB. The simulated pass
 holds real bytes, so a large field takes three or four times its size in memory.
