@@ -137,3 +137,30 @@ test "no station gets more windows than it supports" (stations: List<StationShap
   plant = sample_plant(stations)
   for at, table in plan(plant).tables { expect table.count() <= plant.stations[at].max_windows }
 }
+
+test "a plant whose commands fit as they're declared doesn't get a longer message" {
+  layout = plan(parse("""
+    shared feed 100
+    shared water 100
+    station logger windows 1
+      command feed
+      command water
+    station feeder windows 1
+      command feed
+    station pump windows 1
+      command water
+    """))
+  expect layout.size == 200
+}
+
+test "a shared command isn't sent again just to have a station's own below it" {
+  layout = plan(parse("""
+    shared recipe 100
+    station mill windows 1
+      command speed 1
+      command recipe
+    station cyclone windows 1
+      command recipe
+    """))
+  expect layout.size == 101
+}
