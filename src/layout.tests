@@ -1,5 +1,5 @@
 import ./parse { parse }
-import ./samples { StationShape, sample_plant }
+import ./samples { FieldSize, StationShape, sample_plant }
 
 test "a reading takes the bytes of an earlier station's commands" {
   layout = plan(parse("""
@@ -163,4 +163,72 @@ test "a shared command isn't sent again just to have a station's own below it" {
       command recipe
     """))
   expect layout.size == 101
+}
+
+// The next tests start from a message with no reuse, which has each field once, and build a plant
+// that it serves. A slot is a command's position in that message.
+type Slot = Int where 0 <= it < 8
+data SlotRun { first: Slot, last: Slot }
+data KnownStation { runs: List<SlotRun>, reading: FieldSize? }
+
+// The slots that a station takes, each of them once.
+fn KnownStation.slots(self) -> List<Int> {
+  var slots = List<Int>()
+  for run in @runs {
+    for slot in min(run.first, run.last)..=max(run.first, run.last) { slots.push_unique(slot) }
+  }
+
+  slots
+}
+
+fn windows_for(slots: [Int]) -> Int {
+  var windows = 0
+  for at, slot in slots {
+    if at == 0 or slots[at - 1] != slot - 1 { windows += 1 }
+  }
+
+  windows
+}
+
+// The file declares the slots' commands in the order of `declared`.
+fn expect_no_longer_than_known(
+  stations: [KnownStation],
+  declared: [Int],
+  command_windows: fn([Int]) -> Int,
+) {
+  var text = "", known_size = 0
+  for slot in declared {
+    if not stations.any(station => station.slots().has(slot)) { continue }
+    size = 1 + slot % 3
+    text.add("shared c{slot} {size}\n")
+    known_size += size
+  }
+
+  for at, station in stations {
+    windows = command_windows(station.slots()) + Int(station.reading is not none)
+    text.add("station s{at} windows {windows}\n")
+    for slot in station.slots() { text.add("command c{slot}\n") }
+    if station.reading is some(size) {
+      text.add("reading r {size}\n")
+      known_size += size
+    }
+  }
+
+  expect plan(parse(text)).size <= known_size
+}
+
+test "the message is no longer than each field once, if the file's order suits the windows" (
+  stations: List<KnownStation>,
+) {
+  expect_no_longer_than_known(stations, List.filled_by(8, slot => slot), windows_for)
+}
+
+test "with one window for all commands or one for each, that holds if any order suits them" (
+  stations: List<KnownStation>,
+  ranks: [u8; 8],
+) {
+  declared = List.filled_by(8, slot => slot).sorted_by(slot => ranks[slot])
+  expect_no_longer_than_known(stations, declared, slots => {
+    if windows_for(slots) == 1 { 1 } else { slots.size }
+  })
 }
