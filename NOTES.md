@@ -5,6 +5,11 @@
   stations: the sum of every field on every station's list, so a command that three stations take
   counts three times. Counting it once gives a length that some plants can't meet. Two stations that
   list the same two commands in opposite orders, with one window each, need one of them sent twice.
+- **Must the planner find every order that sends each command once?** It finds one in the cases that
+  README.md lists, and can miss it otherwise. Take stations that list `a b c x` and `c a y`, with two
+  command windows each. `b c x a y` would serve both, but `c` is sent twice. Never missing would take
+  a search, which could be very slow on a large plant. For the same reason, giving a station another
+  window can now and then make the message longer.
 - **May a station write over its own commands?** Some hardware can, and the message would be shorter.
   The spec says that a station writes "into others", and reuses what "earlier stations have finished
   with", so it may not.
@@ -17,7 +22,8 @@
    overwritten before its last reader has seen it.
 2. Every reading returns to the controller intact.
 3. No station gets more windows than it supports.
-4. The message is never longer than it would be with no reuse.
+4. The message is never longer than it would be with no reuse. In the cases that README.md lists,
+   that holds even with a shared command counted once.
 5. A plant is only refused for its windows if no layout could serve it.
 6. If every station has ample windows, as README.md defines them, no command is sent twice.
 7. The printed tables and offsets are those of the layout that keeps these rules.
@@ -30,4 +36,6 @@
   shared one's name.
 - A station that can't spare a window for every shared command shares the runs with the most bytes
   first. This is a heuristic, so another choice may sometimes give a shorter message.
+- A command is sent twice, even where it needn't be, if that lets readings reuse enough bytes to make
+  the message no longer.
 - A plant whose listed fields add up to 2^63 bytes or more is a mistake, reported at the file's end.

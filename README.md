@@ -59,8 +59,8 @@ Values are only for the simulated pass, and one that's left out is made up. A si
 
 A window maps `size` bytes at `offset` in the message to the offset `local` in the station's command
 memory, or from there in its reading memory. A station needs one window for its commands and one for
-its readings. It uses any others to reach shared commands, and if it has too few for that, the
-command is sent again and the summary says so.
+its readings. It uses any others to reach shared commands. If it has too few for that, the commands
+are put in another order, or else one is sent again and the summary says so.
 
 "With no reuse" is the length if every station had bytes of its own for each field that it lists.
 NOTES.md explains that choice, and src/layout.stet has a picture of the layout.
@@ -88,6 +88,7 @@ that the claims use are in src/rules.stet and src/printed.stet.
 - It's never longer than it would be with no reuse. Nor is it longer than the most that's in use at
   one station: the commands that it and later stations list, and the readings that it and earlier
   ones write. Both bounds count a shared command once for each station.
+- It's never longer than the commands that it sends plus all the readings.
 - If every station has ample windows, no command is sent twice, and the length is exactly that peak
   with each command counted once. A station has ample windows if, besides one for any readings, it
   has one for each of its commands, or else 2k + 1, where k of its commands are taken by a later
@@ -112,8 +113,11 @@ stations and fields of up to 200,000 bytes, and on plants that must be refused.
 - That the file is read as it's meant, that a file with no mistake reaches the planner, the wording
   of errors, and the exit codes.
 - Lining up the columns, putting the trace together, its two dumps and its "over" notes.
-- Sharing when any station is short of windows. A heuristic then chooses what to share, and may miss
-  the shortest layout. Only the commands that are sent again make the message longer.
+- Sharing when any station is short of windows. A heuristic then chooses the layout, and may miss
+  the shortest.
+- That the message is no longer than every field counted once, if the windows can reach the commands
+  in the order that the file declares them. If each station has one window for all its commands, or
+  one for each, any order that they can reach will do.
 
 A plant of 100,000 stations and 1.2 million fields takes a second or two and under 400 MB. The simulated pass
 holds real bytes, so a large field takes three or four times its size in memory.

@@ -53,10 +53,51 @@ pub spec fn CommandStack.is_indexed(self) -> Bool {
 
 pub fn CommandStack.new() -> CommandStack { CommandStack {} }
 
+// Returns a stack of just these commands, if they take fewer bytes than `limit`.
+pub fn CommandStack.of(plant: Plant, ids: [CommandId], limit: Int) -> CommandStack? {
+  proved require all_exist(ids, plant.commands.size)
+  claim if result is some(stack) {
+    stack.has_true_offsets(plant) and stack.ids == ids and stack.bytes(plant).size < limit
+  }
+
+  var stack = CommandStack.new()
+  if limit <= 0 { return none }
+  for at, id in ids {
+    invariant stack.has_true_offsets(plant) and stack.ids == ids[..at]
+    invariant stack.bytes(plant).size < limit
+
+    if plant.commands[id].value.size >= limit - stack.size() { return none }
+    stack.push(plant, id)
+  }
+
+  stack
+}
+
 pub fn CommandStack.size(self) -> Int {
   proved require @offsets.size == @ids.size + 1
 
   @offsets[@ids.size]
+}
+
+// Returns the windows that deliver a station's commands from the stack as it is, if it has them
+// all.
+pub fn CommandStack.find_windows(self, plant: Plant, wanted: [CommandId]) -> List<Window>? {
+  proved require @has_true_offsets(plant)
+  claim if result is some(windows) { selects(plant, @ids, windows, wanted) }
+
+  var windows = List<Window>(), start = 0
+  while start < wanted.size {
+    invariant 0 <= start <= wanted.size and selects(plant, @ids, windows, wanted[..start])
+
+    found = @find_copy(wanted[start..])
+    if found.count == 0 { return none }
+    window = @window_onto(plant, found)
+    proof one_more_window(plant, @ids, @ids, windows, window, wanted[..start + found.count], start)
+    windows.push(window)
+    start += found.count
+  }
+
+  windows
 }
 
 // Returns the windows that deliver a station's commands, and pushes those that it can't share.
@@ -243,9 +284,17 @@ fn CommandStack.add_window(edit self, plant: Plant, wanted: [CommandId]) -> Wind
     @push(plant, id)
   }
 
-  offset = @offsets[reused.start]
-  window = Window { offset, size: @offsets[reused.start + wanted.size] - offset }
-  proof window_onto_run(plant, @ids, reused.start, reused.start + wanted.size, window)
+  @window_onto(plant, Run { start: reused.start, count: wanted.size })
+}
+
+fn CommandStack.window_onto(self, plant: Plant, run: Run) -> Window {
+  proved require @has_true_offsets(plant), run.start + run.count <= @ids.size
+  claim covers_whole_slots(plant, @ids, result)
+  claim slots_under(plant, @ids, result) == range_list(run.start, run.start + run.count)
+
+  offset = @offsets[run.start]
+  window = Window { offset, size: @offsets[run.start + run.count] - offset }
+  proof window_onto_run(plant, @ids, run.start, run.start + run.count, window)
   window
 }
 

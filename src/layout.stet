@@ -10,15 +10,20 @@
 //
 // The free bytes are always in one piece, so none is lost to fragmentation, and a station's
 // readings never need more than one window.
+//
+// A station that's short of windows may need a shared command stacked again among its own. The
+// planner then also tries orders that have each command once, and keeps the shortest message.
 part proofs/layout
 
+import ./command_order { joined_order }
 import ./command_stack { CommandStack }
 import ./plant { CommandId, Plant, Station, size_without_reuse_is_listed, total_size }
 import ./proofs/slots { selected_is_delivered, still_selects }
 import ./rules {
   all_exist, command_bytes, delivers, fewest_windows, has_ample_windows, has_no_repeats, has_room,
   is_needed, is_safe, listed_commands, listed_readings, needed_commands, peak_need, peak_use,
-  reading_bytes, selects, selects_all, size_of, spares_commands, spares_readings, windows_used,
+  reading_bytes, selects, selects_all, size_of, size_with_readings_apart, spares_commands,
+  spares_readings, windows_used,
 }
 import ./window { Window }
 
@@ -54,6 +59,11 @@ pub fn plan(plant: Plant) -> Layout {
   }
 
   claim if succeeds { result.size <= peak_use(plant, 0) }
+
+  // Nor is it longer than the commands that it sends, with every reading in bytes of its own.
+  claim if succeeds {
+    result.size <= size_with_readings_apart(plant, result.commands)
+  }
 
   // With ample windows, no command is sent twice, and the message has no byte to spare.
   claim if succeeds and has_ample_windows(plant) {
@@ -92,10 +102,38 @@ fn place_commands(plant: Plant) -> Layout {
   proved require every station in plant.stations { station.max_windows >= fewest_windows(station) }
   claim never panics
   claim terminates
-  claim selects_all(plant, result)
-  claim command_bytes(plant, result.commands).size <= result.size <= peak_use(plant, 0)
-  claim listed_readings(plant.stations) <= result.size
-  claim every i, table in result.tables { leaves_room(table, plant.stations, i, result.size) }
+  claim awaits_readings(plant, result) and result.size <= peak_use(plant, 0)
+  claim if has_ample_windows(plant) {
+    has_no_repeats(result.commands) and result.size == peak_need(plant, 0)
+  }
+
+  stacked = stack_commands(plant)
+  if not sends_any_again(plant, stacked.commands) { return stacked }
+
+  joined = place_in_order(plant, joined_order(plant), stacked.size) else stacked
+  declared_order = List.filled_by(plant.commands.size, id => CommandId(id))
+  place_in_order(plant, declared_order, joined.size) else joined
+}
+
+fn sends_any_again(plant: Plant, sent: [CommandId]) -> Bool {
+  proved require all_exist(sent, plant.commands.size)
+  claim if has_no_repeats(sent) { not result }
+
+  var is_sent = List.filled(plant.commands.size, false)
+  for id in sent {
+    if is_sent[id] { return true }
+    is_sent[id] = true
+  }
+
+  false
+}
+
+// Places the commands as in the picture above, which works for any plant.
+fn stack_commands(plant: Plant) -> Layout {
+  proved require every station in plant.stations { station.max_windows >= fewest_windows(station) }
+  claim never panics
+  claim terminates
+  claim awaits_readings(plant, result) and result.size <= peak_use(plant, 0)
   claim if has_ample_windows(plant) {
     has_no_repeats(result.commands) and result.size == peak_need(plant, 0)
   }
@@ -107,6 +145,7 @@ fn place_commands(plant: Plant) -> Layout {
     invariant readings_size == listed_readings(plant.stations[..at])
     invariant stack.bytes(plant).size <= listed_commands(plant, plant.stations[at..])
     invariant stack.bytes(plant).size <= size <= peak_use(plant, at)
+    invariant size <= size_with_readings_apart(plant, stack.ids)
     invariant at == plant.stations.size or listed_readings(plant.stations) <= size
 
     // The stack holds just what the stations that are done take, and their windows still select it.
@@ -125,8 +164,7 @@ fn place_commands(plant: Plant) -> Layout {
     prove station.commands.count(id => stack.ids.has(id))
       == station.commands.count(id => is_needed(plant, at + 1, id))
     spec earlier = stack.ids
-    max_windows = station.max_windows - Int(not station.readings.is_empty())
-    tables[at].commands = stack.add_station(plant, station.commands, max_windows)
+    tables[at].commands = stack.add_station(plant, station.commands, station.command_windows())
     prove every i in at + 1..tables.size {
       selects(plant, stack.ids, tables[i].commands, plant.stations[i].commands)
     } by {
@@ -141,6 +179,49 @@ fn place_commands(plant: Plant) -> Layout {
     // well as its readings and those of the earlier ones.
     size = max(size, stack.size() + readings_size)
     readings_size -= total_size(station.readings)
+  }
+
+  Layout { size, commands: stack.ids, tables }
+}
+
+// Sends just the commands in `order`. Returns none if a station's windows can't reach its own
+// there, or if the message wouldn't be shorter than `size_to_beat`.
+fn place_in_order(plant: Plant, order: [CommandId], size_to_beat: Int) -> Layout? {
+  proved require all_exist(order, plant.commands.size), 0 <= size_to_beat
+  claim never panics
+  claim terminates
+  claim if result is some(layout) {
+    awaits_readings(plant, layout) and layout.size < size_to_beat
+  }
+
+  proof size_without_reuse_is_listed(plant)
+  stack = try CommandStack.of(plant, order, size_to_beat)
+  var size = stack.size(), needed_end = 0
+  var tables = List.filled(plant.stations.size, WindowTable { commands: [], readings: none })
+  var readings_size = all_readings_size(plant.stations)
+  for at, station in reverse plant.stations {
+    invariant readings_size == listed_readings(plant.stations[..at])
+    invariant 0 <= needed_end <= stack.size() <= size < size_to_beat
+    invariant size <= size_with_readings_apart(plant, stack.ids)
+    invariant at == plant.stations.size or listed_readings(plant.stations) <= size
+    invariant tables.size == plant.stations.size
+      and every table in tables { table.readings is none }
+    invariant every i in at..tables.size {
+      selects(plant, stack.ids, tables[i].commands, plant.stations[i].commands)
+    }
+
+    invariant every i in at..tables.size { leaves_room(tables[i], plant.stations, i, size) }
+
+    proof sizes_at_station(plant, at)
+    windows = try stack.find_windows(plant, station.commands)
+    if windows.size > station.command_windows() { return none }
+
+    // The readings so far go above every command that this station or a later one takes.
+    for window in windows { needed_end = max(needed_end, window.end()) }
+    if readings_size >= size_to_beat - needed_end { return none }
+    size = max(size, needed_end + readings_size)
+    readings_size -= total_size(station.readings)
+    tables[at].commands = windows
   }
 
   Layout { size, commands: stack.ids, tables }

@@ -106,14 +106,14 @@ test "with just enough windows, each command is sent exactly once" (stations: Li
   expect plan(plant).commands.sorted() == List.filled_by(plant.commands.size, id => CommandId(id))
 }
 
-test "however few the windows, only commands that are sent again make the message longer" (
+test "however few the windows, only commands that are sent again make the stacks longer" (
   stations: List<StationShape>,
 ) {
   plant = sample_plant(stations)
-  layout = plan(plant)
-  sent_again = plant.command_size(layout.commands) - total_size(plant.commands)
-  expect 0 <= layout.size - shortest_possible(plant) <= sent_again
-  expect layout.size <= plant.size_without_reuse
+  stacked = stack_commands(plant)
+  sent_again = plant.command_size(stacked.commands) - total_size(plant.commands)
+  expect stacked.size - shortest_possible(plant) <= sent_again
+  expect shortest_possible(plant) <= plan(plant).size <= stacked.size <= plant.size_without_reuse
 }
 
 test "a shared command stays in the message until its last reader" {
@@ -163,6 +163,20 @@ test "a shared command isn't sent again just to have a station's own below it" {
       command recipe
     """))
   expect layout.size == 101
+}
+
+test "readings still reuse the commands' bytes when those have been put in another order" {
+  layout = plan(parse("""
+    shared recipe 100
+    station mill windows 1
+      command speed 1
+      command recipe
+    station cyclone windows 1
+      command recipe
+    station sump windows 1
+      reading level 60
+    """))
+  expect layout.size == 101 and layout.tables[2].readings == Window { offset: 41, size: 60 }
 }
 
 // The next tests start from a message with no reuse, which has each field once, and build a plant

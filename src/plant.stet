@@ -19,6 +19,9 @@ pub data Station {
   readings: List<Field> = [],
 }
 
+// How many windows it has left for its commands, since its readings take one.
+pub fn Station.command_windows(self) -> Int { @max_windows - Int(not @readings.is_empty()) }
+
 pub type Plant {
   pub readonly commands: List<Field>,
   pub readonly stations: List<Station>,

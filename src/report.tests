@@ -8,6 +8,7 @@ fn plant_with_windows(count: Int) -> Plant {
       command speed 2
       command stop
     station b windows 1
+      command gap 1
       command stop
     station coupler windows 0
     """)
@@ -16,10 +17,10 @@ fn plant_with_windows(count: Int) -> Plant {
 test "the summary names a command that's sent more than once" {
   tight = plant_with_windows(1)
   expect summary(tight, plan(tight))
-    == "Message: 4 bytes (4 with no reuse)\n  stop is sent 2 times, to save windows\n"
+    == "Message: 5 bytes (5 with no reuse)\n  stop is sent 2 times, to save windows\n"
 
   roomy = plant_with_windows(2)
-  expect summary(roomy, plan(roomy)) == "Message: 3 bytes (4 with no reuse)\n"
+  expect summary(roomy, plan(roomy)) == "Message: 4 bytes (5 with no reuse)\n"
 }
 
 test "a station's command windows follow each other in its memory" {
@@ -29,11 +30,11 @@ test "a station's command windows follow each other in its memory" {
     Window tables
       a uses 2 of 3 windows
         maps      offset  size  local
-        commands       1     2      0
-        commands       0     1      2
+        commands       2     2      0
+        commands       1     1      2
       b uses 1 of 1 window
         maps      offset  size  local
-        commands       0     1      0
+        commands       0     2      0
       coupler uses 0 of 0 windows
 
     """

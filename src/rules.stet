@@ -200,6 +200,11 @@ pub spec fn listed_readings(stations: [Station]) -> Int {
   stations.sum(station => reading_bytes(station.readings).size)
 }
 
+// The message's length if it sent these commands, and no reading reused their bytes.
+pub spec fn size_with_readings_apart(plant: Plant, sent: [CommandId]) -> Int {
+  command_bytes(plant, sent).size + listed_readings(plant.stations)
+}
+
 // The most that's in use at one station, from `first` on: its commands and those of later stations,
 // and its readings and those of earlier ones.
 pub spec fn peak_use(plant: Plant, first: Int) -> Int {

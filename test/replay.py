@@ -144,6 +144,17 @@ def shortest_possible(stations, values):
     return shortest
 
 
+def tightest_fit(takes, writes):
+    """The least length at which the readings so far are always above the commands still needed."""
+    needed_end, tightest = 0, 0
+    readings_size = sum(end - start for written in writes for _, start, end in written)
+    for taken, written in zip(reversed(takes), reversed(writes)):
+        needed_end = max([needed_end] + [end for _, _, end in taken])
+        tightest = max(tightest, needed_end + readings_size)
+        readings_size -= sum(end - start for _, start, end in written)
+    return tightest
+
+
 def check(stations, values):
     """Checks the whole report, and returns how many bytes longer the message is than it must be."""
     result = run(stations, values)
@@ -198,7 +209,11 @@ def check(stations, values):
     assert not report.lines, report.lines[0]
 
     excess = size - shortest_possible(stations, values)
-    assert 0 <= excess <= sum((n - 1) * len(values[field]) for field, n in repeats)
+    assert excess >= 0 and size == tightest_fit(takes, writes)
+    if repeats:
+        assert excess <= sum((n - 1) * len(values[field]) for field, n in repeats)
+    else:
+        assert size <= sum(map(len, values.values()))
     return excess
 
 
@@ -235,3 +250,8 @@ assert len(seen) == 4 and min(seen.values()) >= 100, seen
 check(*random_plant(rng, station_count=6, max_fields=3, sizes=[1, 65_535, 65_536, 200_000]))
 check(*random_plant(rng, station_count=100_000, max_fields=3, sizes=TINY_SIZES))
 check(*random_plant(rng, station_count=4, max_fields=50_000, sizes=TINY_SIZES))
+
+# A logger takes every station's command through one window, which only one order allows.
+setpoints = {f"g{i}": rng.randbytes(2) for i in range(50_000)}
+logger = Station("logger", 1, rng.sample(list(setpoints), len(setpoints)), [])
+assert check([logger] + [Station(f"at_{name}", 1, [name], []) for name in setpoints], setpoints) == 0

@@ -14,6 +14,16 @@ spec fn leaves_room(table: WindowTable, stations: [Station], at: Int, message_si
     and reads_below(table, message_size - listed_readings(stations[..at + 1]))
 }
 
+// Whether the layout delivers every command, and has room for the readings, but no more than they
+// would take with no reuse.
+spec fn awaits_readings(plant: Plant, layout: Layout) -> Bool {
+  selects_all(plant, layout)
+    and command_bytes(plant, layout.commands).size <= layout.size
+    and listed_readings(plant.stations) <= layout.size
+    and layout.size <= size_with_readings_apart(plant, layout.commands)
+    and every i, table in layout.tables { leaves_room(table, plant.stations, i, layout.size) }
+}
+
 // Whether a station's readings are right below those of the station before it.
 spec fn is_stacked(table: WindowTable, stations: [Station], at: Int, message_size: Int) -> Bool {
   if not 0 <= at < stations.size { return false }

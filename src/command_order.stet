@@ -1,0 +1,92 @@
+// Proposes an order in which each command could be sent just once.
+//
+// Two commands that are neighbors in a station's list can share a window if they're neighbors in
+// the message too, so this joins such pairs into chains. It's only a proposal, and the planner sees
+// whether every station's windows can reach it.
+import ./plant { CommandId, Plant, Station }
+import ./rules { all_exist }
+
+// Each command starts as a chain of its own.
+type Chains {
+  next: List<CommandId?>,
+  is_first: List<Bool>,
+  other_end: List<CommandId>,  // This is only kept for a chain's first and last commands.
+}
+  claim @is_first.size == @next.size and @other_end.size == @next.size
+  claim all_exist(@other_end, @next.size)
+  claim every link in @next {
+    if link is some(id) { id < @next.size }
+  }
+
+pub fn joined_order(plant: Plant) -> List<CommandId> {
+  claim never panics
+  claim terminates
+  claim all_exist(result, plant.commands.size)
+
+  // A station with one window needs every join, so those with the fewest windows choose first.
+  var chains = Chains.new(plant.commands.size)
+  var turns = List.filled_by(plant.stations.size, at => at)
+  turns.sort_by_int(at => plant.stations[at].command_windows())
+  for at in turns { chains.join_for(plant.stations[at]) }
+
+  // The last station's chains come first, so that readings can reuse the earlier stations' bytes.
+  var order = List<CommandId>()
+  for station in reverse plant.stations {
+    for id in station.commands { chains.move_chain(id, edit order) }
+  }
+
+  order
+}
+
+fn Chains.new(count: Size) -> Chains {
+  Chains {
+    next: List.filled(count, none),
+    is_first: List.filled(count, true),
+    other_end: List.filled_by(count, id => CommandId(id)),
+  }
+}
+
+// Stops joining once the station's windows suffice, to leave the others as free as it can.
+fn Chains.join_for(edit self, station: Station) {
+  proved require all_exist(station.commands, @next.size)
+  claim @next.size == old @next.size
+
+  ids = station.commands
+  var windows = ids.size
+  for at in 1..ids.size { windows -= Int(@next[ids[at - 1]] == ids[at]) }
+  for at in 1..ids.size {
+    if windows <= station.command_windows() { return }
+    windows -= Int(@join(ids[at - 1], ids[at]))
+  }
+}
+
+// Returns false unless `id` ends one chain and `next` starts another.
+fn Chains.join(edit self, id: CommandId, next: CommandId) -> Bool {
+  proved require id < @next.size, next < @next.size
+  claim @next.size == old @next.size
+
+  if @next[id] is not none or not @is_first[next] or @other_end[id] == next { return false }
+
+  first = @other_end[id]
+  last = @other_end[next]
+  @next[id] = next
+  @is_first[next] = false
+  @other_end[first] = last
+  @other_end[last] = first
+  true
+}
+
+// If a chain starts with this command, moves it to the end of `order`.
+fn Chains.move_chain(edit self, first: CommandId, edit order: List<CommandId>) {
+  proved require first < @next.size, all_exist(order, @next.size)
+  claim @next.size == old @next.size and all_exist(order, @next.size)
+
+  if not replace(edit @is_first[first], false) { return }
+  var id = first
+  loop {
+    decreases @next.count(link => link is not none)
+
+    order.push(id)
+    id = @next[id].take() else return
+  }
+}
