@@ -106,3 +106,18 @@ test "a damaged file is read or refused, and never causes a panic" (position: u1
     return
   }
 }
+
+test "a name with a # isn't taken for the shared command that it starts with" {
+  input = """
+    shared valve 1
+    station a windows 1
+      command valve
+    station b windows 1
+      command valve#2 4
+    """
+  expect parse(input) fails Mistake { line: 5, problem: :bad_name }
+}
+
+test "a comment that ends with a lone CR doesn't hide the rest of the plant" {
+  expect parse("# The mill\rstation a windows 1\rreading x 1\r") fails Mistake { line: 1, .. }
+}
