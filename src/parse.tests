@@ -121,3 +121,28 @@ test "a name with a # isn't taken for the shared command that it starts with" {
 test "a comment that ends with a lone CR doesn't hide the rest of the plant" {
   expect parse("# The mill\rstation a windows 1\rreading x 1\r") fails Mistake { line: 1, .. }
 }
+
+test "whatever is in its names and ends its lines, a file is refused or has all its fields" {
+  name = "v{Char(u8(each(0..128)))}2"
+  kind = each("command", "reading")
+  line_end = each("\n", "\r\n", "\r", "\r\r\n", "\n\r")
+  comment = each("", " # v")
+  lines = [
+    "shared v 1",
+    "station a windows 1",
+    "command v",
+    "station b windows 1",
+    "{kind} {name} 4",
+  ]
+
+  plant = parse(lines.map(line => "{line}{comment}{line_end}").join("")) catch _ {
+    expect line_end == "\r"
+      or not name.bytes.all(byte => '!' <= byte <= '~')
+      or name is "v#2" | "v/2"
+    return
+  }
+
+  expect plant.stations.size == 2
+  fields = plant.stations[1].commands.map(id => plant.commands[id]) + plant.stations[1].readings
+  expect fields.map(field => (field.name, field.value.size)) == [("b/{name}", 4)]
+}
