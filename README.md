@@ -27,7 +27,8 @@ its memory.
       reading weight 2 = 0abc
 
 Values are only for the simulated pass, and one that's left out is made up. A size is from 1 to
-4,294,967,295 bytes. A name is one word, with no `/` or `#`. That plant gives:
+4,294,967,295 bytes. A name is one word, with no `/` or `#`, so leave a space between a name and a
+comment. Lines end with LF or CR LF. That plant gives:
 
     Message: 4 bytes (7 with no reuse)
 

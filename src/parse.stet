@@ -11,10 +11,11 @@ import ./rules { is_command_list }
 
 pub table Problem | message: Str {
   not_utf8        | "the line isn't UTF-8"
+  bad_line_end    | "a line has to end with LF or CR LF, and not just CR"
   unknown_line    | "expected `shared`, `station`, `command` or `reading`"
   bad_station     | "expected `station NAME windows COUNT`"
   bad_field       | "expected a name and a size, and then `= HEX` or nothing"
-  bad_name        | "a name can't contain / or a control character"
+  bad_name        | "a name can't contain /, # or a control character"
   bad_size        | "a size is a number of bytes from 1 to 4294967295"
   bad_value       | "a value needs two hex digits for each byte of the field"
   no_station      | "a field needs a `station` line above it"
@@ -74,8 +75,7 @@ pub fn parse(input: [u8]) -> Plant {
 }
 
 fn Parser.add_line(edit self, bytes: [u8]) {
-  text = bytes.cut('#').0.utf8() else fail Problem.not_utf8
-  words = text.words().list()
+  words = words_before_comment(bytes)
   match words {
     [] => {}
     ["shared", ..] => @add_shared(words[1..])
@@ -86,6 +86,17 @@ fn Parser.add_line(edit self, bytes: [u8]) {
     ["reading", ..] => @add_reading(words[1..])
     else => fail Problem.unknown_line
   }
+}
+
+// Refuses a line whose comment may have been meant as part of the plant.
+fn words_before_comment(line: [u8]) -> List<Str> {
+  if line.trim().has('\r') { fail Problem.bad_line_end }
+
+  (before, comment) = line.cut('#')
+  text = before.utf8() else fail Problem.not_utf8
+  words = text.words().list()
+  if comment is not none and words is [_, name] and text.ends_with(name) { fail Problem.bad_name }
+  words
 }
 
 fn Parser.add_shared(edit self, words: [Str]) {

@@ -118,8 +118,17 @@ test "a name with a # isn't taken for the shared command that it starts with" {
   expect parse(input) fails Mistake { line: 5, problem: :bad_name }
 }
 
+test "a comment needs no space before it, except after a name" {
+  expect parse("shared s 1#a\nstation a windows 2#b\ncommand s #c\nreading r 1 = 07#d")
+    == parse("shared s 1\nstation a windows 2\ncommand s\nreading r 1 = 07")
+  expect_problem(each("station b#2 windows 1", "reading x#2 1", "command x#2"), :bad_name)
+}
+
 test "a comment that ends with a lone CR doesn't hide the rest of the plant" {
-  expect parse("# The mill\rstation a windows 1\rreading x 1\r") fails Mistake { line: 1, .. }
+  expect parse("# The mill\rstation a windows 1\rreading x 1\r") fails Mistake {
+    line: 1,
+    problem: :bad_line_end,
+  }
 }
 
 test "whatever is in its names and ends its lines, a file is refused or has all its fields" {
