@@ -1,3 +1,4 @@
+import tasks
 import ./layout { plan }
 import ./parse { parse }
 import ./pass { simulate_pass }
@@ -50,4 +51,11 @@ test "the trace shows what the pass delivered, and not what was meant" {
   damaged = Pass { sent: [1, 0], received: [[0xee]], returned: [1, 0xff] }
   text = pass_trace(plant, plan(plant), damaged)
   expect text.contains("takes   a/x  at 0  ee\n") and text.contains("reads  a/y  at 1  ff\n")
+}
+
+test "a large command that many stations take isn't held in memory once for each" {
+  stations = List.filled_by(2000, at => "station s{at} windows 1\ncommand recipe\n")
+  plant = "shared recipe 50000\n" + stations.join("")
+  text = tasks.isolated(limits: tasks.Limits { memory: 16 << 20 }, () => trace_of(plant))
+  expect text.count("takes  recipe  at 0  ") == 2000
 }
