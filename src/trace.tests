@@ -59,3 +59,18 @@ test "a large command that many stations take isn't held in memory once for each
   text = tasks.isolated(limits: tasks.Limits { memory: 16 << 20 }, () => trace_of(plant))
   expect text.count("takes  recipe  at 0  ") == 2000
 }
+
+test "memory follows the fields that are declared, however many stations take them" {
+  (station_count, shared_size, own_size) =
+    each((1, 100_000, 50_000), (40, 100_000, 0), (400, 20_000, 100))
+  own = if own_size == 0 { "" } else { "{each("command", "reading")} own {own_size}\n" }
+  stations = List.filled_by(station_count, at => "station s{at} windows 3\ncommand all\n{own}")
+  text = "shared all {shared_size}\n" + stations.join("")
+
+  declared_size = shared_size + station_count * own_size
+  tasks.isolated(limits: tasks.Limits { memory: 8 * declared_size + (1 << 20) }, () => {
+    plant = parse(text)
+    layout = plan(plant)
+    write_trace(plant, layout, simulate_pass(plant, layout), _ => {})
+  })
+}
