@@ -72,7 +72,8 @@ These hold for every plant that has been read, in any run that doesn't run out o
 that the claims use are in src/rules.stet and src/printed.stet.
 
 **The program**
-- It never panics, whatever the input. Reading, planning and the simulated pass always end.
+- It never panics, whatever the input. Reading, planning and each step of the simulated pass always
+  end.
 - The plant that's read lists only commands that exist, no station lists one twice, and no field is
   empty. That it's the plant which the file describes is only tested.
 
@@ -120,5 +121,6 @@ stations and fields of up to 200,000 bytes, and on plants that must be refused.
   in the order that the file declares them. If each station has one window for all its commands, or
   one for each, any order that they can reach will do.
 
-A plant of 100,000 stations and 1.2 million fields takes a second or two and under 400 MB. The simulated pass
-holds real bytes, so a large field takes three or four times its size in memory.
+A plant of 100,000 stations and 1.2 million fields takes a second or two and under 400 MB. The
+simulated pass holds real bytes, so a large field takes about three times its size in memory, however
+many stations take it, or more if it's sent again.

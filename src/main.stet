@@ -8,7 +8,6 @@ import io
 import system
 import ./layout { Layout, plan }
 import ./parse
-import ./pass { simulate_pass }
 import ./plant { Plant }
 import ./report
 import ./rules { is_safe, selects_all }
@@ -38,8 +37,7 @@ fn print_tables(plant: Plant, layout: Layout) fails io.Error {
 fn print_trace(plant: Plant, layout: Layout) fails io.Error {
   proved require is_safe(plant, layout), selects_all(plant, layout)
 
-  pass = simulate_pass(plant, layout)
-  io.with_stdout(add => write_trace(plant, layout, pass, add))
+  io.with_stdout(add => write_trace(plant, layout, add))
 }
 
 fn main() -> u8 {

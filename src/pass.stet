@@ -9,51 +9,56 @@ import ./rules {
 }
 import ./window { Window }
 
-pub data Pass {
-  sent: List<u8>,
-  received: List<List<u8>>,  // Each station's command memory.
-  returned: List<u8>,
+// The message, after it has been through the first `visited` stations.
+pub type Pass { pub readonly message: List<u8>, pub readonly visited: Int }
+
+// Whether the message has the commands that are still to be taken, and all the readings so far.
+pub spec fn Pass.is_intact(self, plant: Plant, layout: Layout) -> Bool {
+  @message.size == layout.size
+    and holds_commands(plant, layout, @message, @visited)
+    and holds_readings(plant, layout, @message, @visited)
 }
 
-pub fn simulate_pass(plant: Plant, layout: Layout) -> Pass {
+pub fn Pass.start(plant: Plant, layout: Layout) -> Pass {
   proved require is_safe(plant, layout), all_exist(layout.commands, plant.commands.size)
   claim never panics
   claim terminates
+  claim result.visited == 0 and result.is_intact(plant, layout)
 
   // The controller sends its commands, and then zeros.
-  claim result.sent.size == layout.size
-    and command_bytes(plant, layout.commands).is_prefix_of(result.sent)
-  claim every i in command_bytes(plant, layout.commands).size..layout.size { result.sent[i] == 0 }
-
-  // Every station receives exactly its own commands, and every reading returns intact.
-  claim result.received.size == plant.stations.size and result.returned.size == layout.size
-  claim every i, station in plant.stations {
-    result.received[i] == command_bytes(plant, station.commands)
+  claim command_bytes(plant, layout.commands).is_prefix_of(result.message)
+  claim every i in command_bytes(plant, layout.commands).size..layout.size {
+    result.message[i] == 0
   }
 
-  claim every i, station in plant.stations {
-    carries(result.returned, layout.tables[i], station.readings)
+  message = outgoing_message(plant, layout)
+  proof starts_with_every_command(plant, layout, message)
+  Pass { message, visited: 0 }
+}
+
+// Takes the message through the next station, and returns that station's command memory. The pass
+// doesn't keep it, since every station may have a copy of a large shared command.
+pub fn Pass.visit_next(edit self, plant: Plant, layout: Layout) -> List<u8> {
+  proved require is_safe(plant, layout), @is_intact(plant, layout), @visited < plant.stations.size
+  claim never panics
+  claim terminates
+  claim @visited == old @visited + 1
+
+  // The station receives exactly its own commands, and harms nothing that others need.
+  claim result == command_bytes(plant, plant.stations[old @visited].commands)
+  claim @is_intact(plant, layout)
+
+  at = @visited
+  table = layout.tables[at]
+  received = read_windows(@message, table.commands)
+  if table.readings is some(window) {
+    spec before = @message
+    @message[window.offset..window.end()].copy_from(reading_memory(plant.stations[at].readings))
+    proof write_is_harmless(plant, layout, at, window, before, @message)
   }
 
-  sent = outgoing_message(plant, layout)
-  proof starts_with_every_command(plant, layout, sent)
-  var message = copy sent, received = List<List<u8>>()
-  for at, table in layout.tables {
-    invariant message.size == layout.size and received.size == at
-
-    // The message still has the commands that are to be taken, and all the readings so far.
-    invariant holds_commands(plant, layout, message, at)
-      and holds_readings(plant, layout, message, at)
-
-    received.push(read_windows(message, table.commands))
-    if table.readings is some(window) {
-      spec before = message
-      message[window.offset..window.end()].copy_from(reading_memory(plant.stations[at].readings))
-      proof write_is_harmless(plant, layout, at, window, before, message)
-    }
-  }
-
-  Pass { sent, received, returned: message }
+  @visited += 1
+  received
 }
 
 fn outgoing_message(plant: Plant, layout: Layout) -> List<u8> {

@@ -11,9 +11,18 @@ const two_stations = """
     reading y 2 = b2b3
   """
 
+data WholePass { sent: List<u8>, received: List<List<u8>>, returned: List<u8> }
+
+fn simulate_pass(plant: Plant, layout: Layout) -> WholePass {
+  var pass = Pass.start(plant, layout)
+  sent = copy pass.message
+  received = plant.stations.map(_ => pass.visit_next(plant, layout))
+  WholePass { sent, received, returned: pass.message }
+}
+
 test "a pass, worked by hand" {
   plant = parse(two_stations)
-  expect simulate_pass(plant, plan(plant)) == Pass {
+  expect simulate_pass(plant, plan(plant)) == WholePass {
     sent: [0xb1, 0xa1, 0xa2, 0],
     received: [[0xa1, 0xa2], [0xb1]],
     returned: [0xb1, 0xb2, 0xb3, 0xa3],

@@ -1,6 +1,5 @@
 // The terms that the claims use. Nothing here is built, and nothing here calls the code it judges.
 import ./layout { Layout, WindowTable }
-import ./pass { Pass }
 import ./plant { CommandId, Field, Plant, Station }
 import ./window { Window }
 
@@ -239,14 +238,4 @@ pub spec fn carries(message: [u8], table: WindowTable, readings: [Field]) -> Boo
   } else {
     readings.size == 0
   }
-}
-
-// Whether every station received exactly its own commands, and every reading returned intact.
-pub spec fn is_faultless(plant: Plant, layout: Layout, pass: Pass) -> Bool {
-  pass.received.size == plant.stations.size
-    and layout.tables.size == plant.stations.size
-    and every i, station in plant.stations {
-      pass.received[i] == command_bytes(plant, station.commands)
-        and carries(pass.returned, layout.tables[i], station.readings)
-    }
 }

@@ -9,8 +9,8 @@ import ./printed { reading_offset, shows_commands, shows_field, shows_readings }
 import ./proofs/slots { bytes_of_run }
 import ./report { indented_table }
 import ./rules {
-  all_exist, are_apart, carries, command_bytes, covers_whole_slots, fits, has_room, is_faultless,
-  is_safe, selects_all, slot_at, slot_start, slots_taken, slots_under,
+  all_exist, are_apart, carries, command_bytes, covers_whole_slots, fits, has_room, is_safe,
+  selects_all, slot_at, slot_start, slots_taken, slots_under,
 }
 import ./window { Window }
 
@@ -20,38 +20,45 @@ const max_shown_size = 16  // A longer value is cut short in a table, but is who
 // A field, and where it lies in the message.
 data Placed { name: Str, bytes: Window }
 
-// The trace is many times the message's size, so it's passed to `add` in pieces.
-pub fn write_trace<E>(plant: Plant, layout: Layout, pass: Pass, add: fn([u8]) fails E) {
-  proved require can_trace(plant, layout, pass)
+// Runs the pass. Its trace is many times the message's size, so it's passed to `add` in pieces.
+pub fn write_trace<E>(plant: Plant, layout: Layout, add: fn([u8]) fails E) {
+  proved require is_safe(plant, layout), selects_all(plant, layout)
 
+  var pass = Pass.start(plant, layout)
   add("\nOne pass\n  The controller sends\n")
-  write_dump(pass.sent, add)
+  write_dump(pass.message, add)
 
   sent = sent_commands(plant, layout)
-  var returned = List<List<Text>>()
   for at, station in plant.stations {
-    table = layout.tables[at]
-    rows = taken_rows(plant, layout, pass, sent, at) + written_rows(station.readings, table, sent)
+    invariant pass.visited == at and pass.is_intact(plant, layout)
+
+    received = pass.visit_next(plant, layout)
+    rows = taken_rows(plant, layout, received, sent, at)
+      + written_rows(station.readings, layout.tables[at], sent)
     add("  At {station.name}\n{field_table(rows)}")
-    returned.append(returned_rows(station.readings, table, pass.returned))
   }
 
   add("  The controller gets back\n")
-  write_dump(pass.returned, add)
+  write_dump(pass.message, add)
+
+  var returned = List<List<Text>>()
+  for at, station in plant.stations {
+    returned.append(returned_rows(station.readings, layout.tables[at], pass.message))
+  }
+
   add(field_table(returned))
 }
 
 fn taken_rows(
   plant: Plant,
   layout: Layout,
-  pass: Pass,
+  received: [u8],
   sent: [Placed],
   at: Int,
 ) -> List<List<Text>> {
-  proved require can_trace(plant, layout, pass),
-    is_sent(sent, plant, layout.commands),
-    is_in_order(sent),
-    0 <= at < plant.stations.size
+  proved require is_safe(plant, layout), selects_all(plant, layout), 0 <= at < plant.stations.size
+  proved require received == command_bytes(plant, plant.stations[at].commands)
+  proved require is_sent(sent, plant, layout.commands), is_in_order(sent)
   claim shows_commands(result, plant, layout, at)
 
   spec wanted = plant.stations[at].commands
@@ -60,7 +67,7 @@ fn taken_rows(
     invariant local == command_bytes(plant, wanted[..i]).size and rows.size == i
 
     proof bytes_of_run(plant, wanted, i, i + 1)
-    rows.push(field_row("takes", command, pass.received[at][local..][..command.bytes.size]))
+    rows.push(field_row("takes", command, received[local..][..command.bytes.size]))
     local += command.bytes.size
   }
 

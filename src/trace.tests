@@ -1,18 +1,16 @@
 import tasks
 import ./layout { plan }
 import ./parse { parse }
-import ./pass { simulate_pass }
 
-fn pass_trace(plant: Plant, layout: Layout, pass: Pass) -> Text {
+fn pass_trace(plant: Plant, layout: Layout) -> Text {
   var output = List<u8>()
-  write_trace(plant, layout, pass, piece => output.extend(piece))
+  write_trace(plant, layout, piece => output.extend(piece))
   output.utf8_lossy()
 }
 
 fn trace_of(text: Str) -> Text {
   plant = parse(text)
-  layout = plan(plant)
-  pass_trace(plant, layout, simulate_pass(plant, layout))
+  pass_trace(plant, plan(plant))
 }
 
 test "a reading names each command that it overwrites, even in part, and no other" {
@@ -47,10 +45,17 @@ test "a long value is cut short in its row, and whole in the dump" {
 }
 
 test "the trace shows what the pass delivered, and not what was meant" {
-  plant = parse("station a windows 2\ncommand x 1 = 01\nreading y 1 = 02")
-  damaged = Pass { sent: [1, 0], received: [[0xee]], returned: [1, 0xff] }
-  text = pass_trace(plant, plan(plant), damaged)
-  expect text.contains("takes   a/x  at 0  ee\n") and text.contains("reads  a/y  at 1  ff\n")
+  plant = parse("""
+    station a windows 1
+      reading y 1 = ee
+    station b windows 2
+      command x 1 = 01
+      reading y 1 = ff
+    """)
+  var damaged = plan(plant)
+  for edit table in damaged.tables { table.readings = Window { offset: 0, size: 1 } }
+  text = pass_trace(plant, damaged)
+  expect text.contains("takes   b/x  at 0  ee\n") and text.contains("reads  a/y  at 0  ff\n")
 }
 
 test "a large command that many stations take isn't held in memory once for each" {
@@ -68,9 +73,13 @@ test "memory follows the fields that are declared, however many stations take th
   text = "shared all {shared_size}\n" + stations.join("")
 
   declared_size = shared_size + station_count * own_size
-  tasks.isolated(limits: tasks.Limits { memory: 8 * declared_size + (1 << 20) }, () => {
+  limits = tasks.Limits { memory: 8 * declared_size + (1 << 20) }
+  stations_traced = tasks.isolated(limits: limits, () => {
     plant = parse(text)
-    layout = plan(plant)
-    write_trace(plant, layout, simulate_pass(plant, layout), _ => {})
+    var count = 0
+    write_trace(plant, plan(plant), piece => { count += Int(piece.starts_with("  At ")) })
+    count
   })
+
+  expect stations_traced == station_count
 }

@@ -1,9 +1,5 @@
 part of trace
 
-spec fn can_trace(plant: Plant, layout: Layout, pass: Pass) -> Bool {
-  is_safe(plant, layout) and selects_all(plant, layout) and is_faultless(plant, layout, pass)
-}
-
 // Whether these are the commands in `ids`, each with its name and the bytes of its slot.
 spec fn is_sent(sent: [Placed], plant: Plant, ids: [CommandId]) -> Bool {
   sent.size == ids.size and every slot, id in ids {
