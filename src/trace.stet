@@ -62,11 +62,22 @@ fn taken_rows(
   claim shows_commands(result, plant, layout, at)
 
   spec wanted = plant.stations[at].commands
+  spec slots = slots_taken(plant, layout.commands, layout.tables[at].commands)
   var rows = List<List<Text>>(), local = 0
   for i, command in commands_in(plant, layout, sent, layout.tables[at].commands) {
     invariant local == command_bytes(plant, wanted[..i]).size and rows.size == i
+    invariant every j in 0..i {
+      shows_field(
+        rows[j],
+        "takes",
+        plant.commands[wanted[j]].name,
+        slot_start(plant, layout.commands, slots[j]),
+        plant.commands[wanted[j]].value,
+      )
+    }
 
     proof bytes_of_run(plant, wanted, i, i + 1)
+    prove received[local..][..command.bytes.size] == plant.commands[wanted[i]].value
     rows.push(field_row("takes", command, received[local..][..command.bytes.size]))
     local += command.bytes.size
   }
