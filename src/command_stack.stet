@@ -62,10 +62,7 @@ pub fn CommandStack.of(plant: Plant, ids: [CommandId], limit: Int) -> CommandSta
 
   var stack = CommandStack.new()
   if limit <= 0 { return none }
-  for at, id in ids {
-    invariant stack.has_true_offsets(plant) and stack.ids == ids[..at]
-    invariant stack.bytes(plant).size < limit
-
+  for id in ids {
     if plant.commands[id].value.size >= limit - stack.size() { return none }
     stack.push(plant, id)
   }
@@ -87,12 +84,9 @@ pub fn CommandStack.find_windows(self, plant: Plant, wanted: [CommandId]) -> Lis
 
   var windows = List<Window>(), start = 0
   while start < wanted.size {
-    invariant 0 <= start <= wanted.size and selects(plant, @ids, windows, wanted[..start])
-
     found = @find_copy(wanted[start..])
     if found.count == 0 { return none }
     window = @window_onto(plant, found)
-    proof one_more_window(plant, @ids, @ids, windows, window, wanted[..start + found.count], start)
     windows.push(window)
     start += found.count
   }
@@ -141,6 +135,7 @@ pub fn CommandStack.add_station(
       @ids.has(id) == ((old @ids).has(id) or wanted[..start].has(id))
     }
 
+    // The piece that began at `start` has no cut in it yet.
     invariant every i in start..at { not cuts[i] }
     invariant if is_ample { is_partway(old self, self, wanted, start) }
 

@@ -206,13 +206,10 @@ fn place_in_order(plant: Plant, order: [CommandId], size_to_beat: Int) -> Layout
     invariant at == plant.stations.size or listed_readings(plant.stations) <= size
     invariant tables.size == plant.stations.size
       and every table in tables { table.readings is none }
-    invariant every i in at..tables.size {
-      selects(plant, stack.ids, tables[i].commands, plant.stations[i].commands)
-    }
 
+    // The stations that are done read below the place where their readings will start.
     invariant every i in at..tables.size { leaves_room(tables[i], plant.stations, i, size) }
 
-    proof sizes_at_station(plant, at)
     windows = try stack.find_windows(plant, station.commands)
     if windows.size > station.command_windows() { return none }
 

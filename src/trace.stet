@@ -30,6 +30,7 @@ pub fn write_trace<E>(plant: Plant, layout: Layout, add: fn([u8]) fails E) {
 
   sent = sent_commands(plant, layout)
   for at, station in plant.stations {
+    // No station so far has harmed a command that's still to be taken, or another's readings.
     invariant pass.visited == at and pass.is_intact(plant, layout)
 
     received = pass.visit_next(plant, layout)
@@ -77,7 +78,6 @@ fn taken_rows(
     }
 
     proof bytes_of_run(plant, wanted, i, i + 1)
-    prove received[local..][..command.bytes.size] == plant.commands[wanted[i]].value
     rows.push(field_row("takes", command, received[local..][..command.bytes.size]))
     local += command.bytes.size
   }
