@@ -90,12 +90,12 @@ that the claims use are in src/rules.stet and src/printed.stet.
 - It's never longer than it would be with no reuse. Nor is it longer than the most that's in use at
   one station: the commands that it and later stations list, and the readings that it and earlier
   ones write. Both bounds count a shared command once for each station.
-- It's never longer than the commands that it sends plus all the readings.
 - If every station has ample windows, no command is sent twice, and the length is exactly that peak
   with each command counted once. A station has ample windows if, besides one for any readings, it
   has one for each of its commands, or else 2k + 1, where k of its commands are taken by a later
   station too. All the bytes of that peak are needed at once, so no layout could be shorter. That
   last step is an argument, and isn't a claim.
+- It's never longer than the commands that it sends plus all the readings.
 
 **What's printed**
 - The summary and the tables that are printed are those of the layout that was planned. Nothing is
@@ -122,5 +122,5 @@ stations and fields of up to 200,000 bytes, and on plants that must be refused.
   one for each, any order that they can reach will do.
 
 A plant of 100,000 stations and 1.2 million fields takes a second or two and under 400 MB. The
-simulated pass holds real bytes, so a large field takes about three times its size in memory, however
-many stations take it, or more if it's sent again.
+simulated pass holds real bytes, so a large field takes about three times its size in memory,
+however many stations take it, or more if it's sent again.

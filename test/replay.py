@@ -254,4 +254,5 @@ check(*random_plant(rng, station_count=4, max_fields=50_000, sizes=TINY_SIZES))
 # A logger takes every station's command through one window, which only one order allows.
 setpoints = {f"g{i}": rng.randbytes(2) for i in range(50_000)}
 logger = Station("logger", 1, rng.sample(list(setpoints), len(setpoints)), [])
-assert check([logger] + [Station(f"at_{name}", 1, [name], []) for name in setpoints], setpoints) == 0
+actuators = [Station(f"at_{name}", 1, [name], []) for name in setpoints]
+assert check([logger] + actuators, setpoints) == 0
