@@ -1,39 +1,24 @@
 # Notes
 
 ## Open questions
-- **What is the length "with no reuse"?** It's taken to be the length when no byte serves two
-  stations: the sum of every field on every station's list, so a command that three stations take
-  counts three times. Counting it once gives a length that some plants can't meet. Two stations that
-  list the same two commands in opposite orders, with one window each, need one of them sent twice.
-  The figure can flatter the tool, though: one byte that three stations take, in a plant with no
-  readings, is "1 byte (3 with no reuse)". The alternative is to print the commands as they're sent
-  plus the readings, which the message never exceeds either.
-- **Must the planner find every order that sends each command once?** It matches such an order in
-  the cases that README.md lists, and can miss one otherwise. Take stations that list `a b c x` and
-  `c a y`, with two command windows each. `b c x a y` would serve both, but `c` is sent twice. Never
-  missing would take a search, which could be very slow on a large plant. For the same reason,
-  giving a station another window can now and then make the message longer.
-- **May a station write over its own commands?** Some hardware can, and the message would be shorter.
-  The spec says that a station writes "into others", and reuses what "earlier stations have finished
-  with", so it may not.
-- **What is a window?** It's taken to be one run of the message's bytes, mapped in one direction to
-  one run of the station's memory, where the fields lie in the order listed, with no gaps. Fields are
-  whole bytes.
-- **Is there a longest message?** The spec gives none, so a mistyped size of 2000000000 is mapped,
-  and takes 6 GB of memory. A limit such as the bus's frame size would report it as a mistake.
-- **Is an empty plant a mistake?** It's mapped to a message of 0 bytes. Nor does a file mark its
-  end, so one that's cut short between lines can be mapped as a smaller plant.
+- **Where does a pack come in the order that the file declares its commands?** The planner tries
+  that order when windows are short, and a pack's fields needn't be declared together. A pack is
+  taken to come where the last of them is declared.
 
 ## Rules that must always hold
-1. Every station receives exactly its own commands, as the controller sent them. No command is
-   overwritten before its last reader has seen it.
-2. Every reading returns to the controller intact.
+1. Every station receives exactly its own commands, bit for bit as the controller sent them. No
+   command is overwritten before its last reader has seen it.
+2. Every reading returns to the controller intact, at its printed address, whatever shares its byte.
+   No old command bit comes back in a reading's spare bits.
 3. No station gets more windows than it supports.
 4. The message is never longer than it would be with no reuse. In the cases that README.md lists,
    that holds even with a shared command counted once.
 5. A plant is only refused for its windows if no layout could serve it.
 6. If every station has ample windows, as README.md defines them, no command is sent twice.
 7. The printed tables and offsets are those of the layout that keeps these rules.
+8. A plant with no bit fields is mapped and printed exactly as it was before there were any.
+
+Rules 4 and 6 count packs in place of bit fields.
 
 ## Other rules
 - A mistake in the plant's file is reported with its line, and nothing else is printed.
@@ -46,3 +31,30 @@
 - A command is sent twice, even where it needn't be, if that lets readings reuse enough bytes to
   make the message no longer.
 - A plant whose listed fields add up to 2^63 bytes or more is a mistake, reported at the file's end.
+- "With no reuse" adds up every station's two memories, in whole bytes, so a shared command counts
+  for each station that takes it.
+- The planner needn't search for the best order of commands, even if giving a station another window
+  then sometimes lengthens the message.
+- A station doesn't write over its own commands.
+- A window is one run of whole bytes, in one direction.
+- There's no further limit on the message's length, and an empty plant maps to 0 bytes.
+
+### Bit fields
+- `N bit` or `N bits` in place of a size makes a bit field, where N is from 1 to 32. Its value is
+  exactly N binary digits, highest first, and one that's left out is all ones. Any other N or value
+  is a mistake.
+- Commands and readings are packed separately, each in the order listed. A bit field starts at the
+  next free bit, where bit 0 is a byte's lowest. Its low bits come first, and it may run on into the
+  next byte. A byte field starts at the next whole byte.
+- Neighboring bit fields make a pack, which ends at the first field that brings it to a whole number
+  of bytes, or else before a byte field or at the list's end. Spare bits fill its last byte, and are
+  sent and written as zeros.
+- A pack is placed just as a byte field of its size would be. Stations share a pack if it holds the
+  same shared commands, in the same order, and nothing else. Any other pack is its station's own,
+  with a copy of each shared bit field in it.
+- A bit field that's in the message more than once, for whatever cause, gets a "sent N times" line
+  with no reason. These lines and the byte commands' go together, in the order declared.
+- Every bit field has its own rows, with its lowest bit's address as `at BYTE.BIT` and its value in N
+  binary digits. A `takes` row gives the copy that the station's windows reach.
+- An "over" note names the commands with a bit that the reading's own bits replace, by rising
+  address. Spare bits count on neither side. A command is named once for each copy that's replaced.
