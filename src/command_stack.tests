@@ -2,9 +2,8 @@ import ./plant { Field }
 
 // Each command is a letter, and has one byte, except that w has five.
 fn letters() -> Plant {
-  commands = List.filled_by(128, id => Field {
-    name: "",
-    value: List.filled(if id == 'w' { 5 } else { 1 }, u8(id)),
+  commands = List.filled_by(128, id => {
+    Field.of_bytes("", List.filled(if id == 'w' { 5 } else { 1 }, u8(id)))
   })
 
   Plant.of(commands, []) else panic("a plant with no stations can't be too large")

@@ -5,8 +5,11 @@
 //   command NAME                 the station takes this shared command
 //   command NAME SIZE [= HEX]
 //   reading NAME SIZE [= HEX]
+//
+// `COUNT bits [= BINARY]`, or `bit`, can take the place of `SIZE [= HEX]`.
 import codec
-import ./plant { CommandId, Field, Plant, Station }
+import ./bits { Bits }
+import ./plant { BitField, CommandId, Field, Plant, Station }
 import ./rules { is_command_list }
 
 pub table Problem | message: Str {
@@ -18,6 +21,9 @@ pub table Problem | message: Str {
   bad_name        | "a name can't contain /, # or a control character"
   bad_size        | "a size is a number of bytes from 1 to 4294967295"
   bad_value       | "a value needs two hex digits for each byte of the field"
+  bad_bit_field   | "expected a name and `N bits`, and then `= BINARY` or nothing"
+  bad_bit_count   | "a bit field has from 1 to 32 bits"
+  bad_bit_value   | "a value needs one binary digit for each bit of the field"
   no_station      | "a field needs a `station` line above it"
   station_repeats | "there's already a station with this name"
   field_repeats   | "this station already has a field with this name"
@@ -32,6 +38,10 @@ pub table Problem | message: Str {
 pub data Mistake { line: Int, problem: Problem }
 
 type FieldSize = u32 where it >= 1
+type BitCount = Int where 1 <= it <= 32
+
+type Bytes = List<u8> where it.size >= 1
+type Value = bytes(Bytes) | bits(Bits)
 
 data SharedCommand { id: CommandId, line: Int, is_taken: Bool = false }
 
@@ -101,7 +111,8 @@ fn words_before_comment(line: [u8]) -> List<Str> {
 
 fn Parser.add_shared(edit self, words: [Str]) {
   if not @stations.is_empty() { fail Problem.shared_late }
-  command = @field(words)
+  (name, value) = @name_and_value(words)
+  command = named_field(name, value)
   if @shared_commands.has(command.name) { fail Problem.shared_repeats }
 
   @shared_commands[command.name] = SharedCommand { id: @commands.size, line: @line }
@@ -146,20 +157,30 @@ fn Parser.current_station(self) -> edit Station fails Problem {
 
 // Reads a field that belongs to the current station, and names it STATION/FIELD.
 fn Parser.station_field(edit self, words: [Str]) -> Field {
-  Field { name, value } = @field(words)
+  (name, value) = @name_and_value(words)
   if not @field_names.add(name) { fail Problem.field_repeats }
-  Field { name: "{@current_station().name}/{name}", value }
+  named_field("{@current_station().name}/{name}", value)
 }
 
-fn Parser.field(edit self, words: [Str]) -> Field {
-  field = match words {
-    [name, size] => Field { name, value: @sample(parse_size(size)) }
-    [name, size, "=", hex] => Field { name, value: parse_value(hex, parse_size(size)) }
+fn Parser.name_and_value(edit self, words: [Str]) -> (Text, Value) {
+  value: Value = match words {
+    [_, size] => :bytes(@sample(parse_size(size)))
+    [_, size, "=", hex] => :bytes(parse_value(hex, parse_size(size)))
+    [_, count, "bit" | "bits"] => :bits(List.filled(parse_bit_count(count), true))
+    [_, count, "bit" | "bits", "=", binary] => :bits(parse_bits(binary, parse_bit_count(count)))
+    [_, _, "bit" | "bits", ..] => fail Problem.bad_bit_field
     else => fail Problem.bad_field
   }
 
-  check_name(field.name)
-  field
+  check_name(words[0])
+  (words[0], value)
+}
+
+fn named_field(take name: Text, take value: Value) -> Field {
+  match take value {
+    :bytes(bytes) => Field.of_bytes(name, bytes)
+    :bits(bits) => Field.of_bits(name, [BitField { name, bits }])
+  }
 }
 
 // Makes up a value. Its bytes count on from the last one, so that neighboring fields differ, and
@@ -184,4 +205,18 @@ fn parse_value(hex: Str, size: FieldSize) -> List<u8> {
   value = codec.from_hex(hex) else fail Problem.bad_value
   if value.size != size { fail Problem.bad_value }
   value
+}
+
+fn parse_bit_count(digits: Str) -> BitCount {
+  number = digits.parse_digits(10) else fail Problem.bad_bit_count
+  BitCount.of(number) else fail Problem.bad_bit_count
+}
+
+// The digits have the highest bit first.
+fn parse_bits(binary: Str, count: BitCount) -> Bits {
+  if binary.size != count or binary.bytes.any(digit => digit is not '0' | '1') {
+    fail Problem.bad_bit_value
+  }
+
+  binary.bytes.reversed().map(digit => digit == '1')
 }

@@ -12,21 +12,17 @@ test "stations keep their order, and so do their fields" {
   expect parse(input)
     == Plant.of(
       commands: [
-        Field { name: "crusher/speed", value: [0x01, 0xf4] },
-        Field { name: "crusher/gap", value: [0x20] },
+        Field.of_bytes("crusher/speed", [0x01, 0xf4]),
+        Field.of_bytes("crusher/gap", [0x20]),
       ],
       stations: [
         Station {
           name: "crusher",
           max_windows: 2,
           commands: [0, 1],
-          readings: [Field { name: "crusher/load", value: [0x7f] }],
+          readings: [Field.of_bytes("crusher/load", [0x7f])],
         },
-        Station {
-          name: "belt",
-          max_windows: 1,
-          readings: [Field { name: "belt/load", value: [0] }],
-        },
+        Station { name: "belt", max_windows: 1, readings: [Field.of_bytes("belt/load", [0])] },
       ],
     )
 }
@@ -154,4 +150,35 @@ test "whatever is in its names and ends its lines, a file is refused or has all 
   expect plant.stations.size == 2
   fields = plant.stations[1].commands.map(id => plant.commands[id]) + plant.stations[1].readings
   expect fields.map(field => (field.name, field.value.size)) == [("b/{name}", 4)]
+}
+
+test "a bit field's digits have the highest first, and can run on into more bytes" {
+  unit = each("bit", "bits")
+  plant = parse("""
+    shared mode 3 {unit} = 110
+    station a windows 2
+      command mode
+      reading count 12 {unit} = 101010111100
+    """)
+  expect plant.commands[0].bit_fields == [BitField { name: "mode", bits: [false, true, true] }]
+  expect plant.commands[0].value == [0b110]
+  expect plant.stations[0].readings[0].bit_fields.map(field => field.name) == ["a/count"]
+  expect plant.stations[0].readings[0].value == [0xbc, 0x0a]
+}
+
+test "a bit field with no value is all ones, and doesn't change the bytes that are made up" {
+  plant = parse("station a windows 1\ncommand x 9 bits\ncommand y 1\ncommand z 32 bits")
+  expect plant.commands.map(command => command.value) == [[0xff, 1], [1], [0xff, 0xff, 0xff, 0xff]]
+}
+
+test "each mistake in a bit field is reported with its line" {
+  start = "{each("command", "reading")} x"
+  expect_problem("{start} {each("0", "33", "-1", "+1", "x", "9".repeat(30))} bits", :bad_bit_count)
+  expect_problem("{start} 3 bits = {each("01", "0001", "012", "+01", "1_1", "é1")}", :bad_bit_value)
+  expect_problem("{start} 3 bits {each("=", "101", "= 101 1", "is 101")}", :bad_bit_field)
+  expect parse("\nshared x 33 bits") fails Mistake { line: 2, problem: :bad_bit_count }
+  expect parse("shared x 1 bit\nstation a windows 1") fails Mistake {
+    line: 1,
+    problem: :shared_unused,
+  }
 }

@@ -1,11 +1,35 @@
 // A plant: its stations in the order that the message visits them, and their fields.
+import ./bits { Bits, to_bytes }
 import ./rules {
-  all_exist, command_bytes, is_command_list, listed_commands, listed_readings, listed_size,
-  reading_bytes, size_of,
+  all_bits, holds_bits, all_exist, command_bytes, is_command_list, listed_commands, listed_readings,
+  listed_size, reading_bytes, size_of,
 }
 
-// A command or a reading. Its size is that of its value, which is what the simulated pass carries.
-pub data Field { name: Text, value: List<u8> } where value.size >= 1
+pub data BitField { name: Text, bits: Bits }
+
+// A command or a reading, in whole bytes. Its size is that of its value, which is what the
+// simulated pass carries. A bit field is held as a pack that has nothing else in it.
+pub type Field {
+  pub readonly name: Text,
+  pub readonly value: List<u8>,
+  pub readonly bit_fields: List<BitField>,  // Those of a pack, in order. A byte field has none.
+}
+  claim @value.size >= 1
+
+  // A pack's bytes have its fields' bits one after another, and then zeros.
+  claim @bit_fields.size == 0 or holds_bits(@value, all_bits(@bit_fields))
+
+pub fn Field.of_bytes(take name: Text, take value: List<u8>) -> Field {
+  proved require value.size >= 1
+
+  Field { name, value, bit_fields: [] }
+}
+
+pub fn Field.of_bits(take name: Text, take bit_fields: List<BitField>) -> Field {
+  proved require bit_fields.size >= 1
+
+  Field { name, value: to_bytes(bit_fields.flat_map(field => field.bits)), bit_fields }
+}
 
 // A position in a plant's list of commands.
 pub type CommandId = Size

@@ -1,6 +1,6 @@
 // The terms that the claims use. Nothing here is built, and nothing here calls the code it judges.
 import ./layout { Layout, WindowTable }
-import ./plant { CommandId, Field, Plant, Station }
+import ./plant { BitField, CommandId, Field, Plant, Station }
 import ./window { Window }
 
 pub spec fn has_no_repeats(ids: [CommandId]) -> Bool {
@@ -15,6 +15,19 @@ pub spec fn all_exist(ids: [CommandId], command_count: Int) -> Bool {
 
 pub spec fn is_command_list(ids: [CommandId], command_count: Int) -> Bool {
   all_exist(ids, command_count) and has_no_repeats(ids)
+}
+
+// Bit 0 is the first byte's lowest.
+pub spec fn is_set(bytes: [u8], at: Int) -> Bool {
+  0 <= at < 8 * bytes.size and ((bytes[at / 8] >> (at % 8)) & 1) == 1
+}
+
+pub spec fn all_bits(fields: [BitField]) -> [Bool] { fields.flat_map(field => field.bits) }
+
+// Whether these are the fewest bytes that can hold the bits, with zeros in any that are spare.
+pub spec fn holds_bits(bytes: [u8], bits: [Bool]) -> Bool {
+  bytes.size == (bits.size + 7) / 8
+    and every at in 0..8 * bytes.size { is_set(bytes, at) == (at < bits.size and bits[at]) }
 }
 
 pub spec fn size_of(commands: [Field], id: Int) -> Int {

@@ -1,0 +1,17 @@
+// Bits in bytes. Bit 0 is the first byte's lowest, and bit 8 is the next byte's.
+import ./rules { holds_bits, is_set }
+
+// A bit field's value, with its lowest bit first.
+pub type Bits = List<Bool> where 1 <= it.size <= 32
+
+// Any spare bits in the last byte are zeros.
+pub fn to_bytes(bits: [Bool]) -> List<u8> {
+  claim holds_bits(result, bits)
+
+  var bytes = List.filled(bits.size.ceil_div(8), u8(0))
+  for at, bit in bits {
+    if bit { bytes[at / 8] |= 1 << (at % 8) }
+  }
+
+  bytes
+}
