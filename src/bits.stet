@@ -4,6 +4,13 @@ import ./rules { holds_bits, is_set }
 // A bit field's value, with its lowest bit first.
 pub type Bits = List<Bool> where 1 <= it.size <= 32
 
+pub fn bit_at(bytes: [u8], at: Int) -> Bool {
+  proved require 0 <= at < 8 * bytes.size
+  claim result == is_set(bytes, at)
+
+  ((bytes[at / 8] >> (at % 8)) & 1) == 1
+}
+
 // Any spare bits in the last byte are zeros.
 pub fn to_bytes(bits: [Bool]) -> List<u8> {
   claim holds_bits(result, bits)

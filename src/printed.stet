@@ -1,10 +1,11 @@
 // What the report has to say about a layout, for the claims. Nothing here is built.
 import codec
 import ./layout { Layout, WindowTable }
-import ./plant { Field, Plant, Station }
+import ./plant { BitField, Field, Plant, Station }
 import ./rules {
-  listed_commands, listed_readings, reading_bytes, slot_start, slots_taken, windows_used,
+  all_bits, listed_commands, listed_readings, reading_bytes, slot_start, slots_taken, windows_used,
 }
+import ./trace { Rows }
 import ./window { Window }
 
 spec fn counted(number: Int, noun: [u8]) -> [u8] {
@@ -78,20 +79,46 @@ pub spec fn shows_field(row: [Text], action: [u8], name: [u8], offset: Int, valu
       == if value.size > 16 { codec.hex_of(value[..16]) + "..." } else { codec.hex_of(value) }
 }
 
-// Whether there's a row for each of the station's commands, with the offset at which its windows
+// Whether these are a digit for each bit, with the highest first.
+pub spec fn shows_bits(digits: [u8], bits: [Bool]) -> Bool {
+  digits.size == bits.size and every i, digit in digits {
+    digit == if bits[bits.size - 1 - i] { '1' } else { '0' }
+  }
+}
+
+// The same for a bit field, whose lowest bit is this many bits into the message.
+pub spec fn shows_bit_field(row: [Text], action: [u8], field: BitField, address: Int) -> Bool {
+  row.size >= 4
+    and row[0] == action
+    and row[1] == field.name
+    and row[2] == "at " + signed_decimal(address / 8) + "." + signed_decimal(address % 8)
+    and shows_bits(row[3], field.bits)
+}
+
+// Whether these are the one row of a byte field at this offset, or a row for each field of a pack.
+pub spec fn shows_rows(rows: [List<Text>], action: [u8], field: Field, offset: Int) -> Bool {
+  if field.bit_fields.size == 0 {
+    return rows.size == 1 and shows_field(rows[0], action, field.name, offset, field.value)
+  }
+
+  rows.size == field.bit_fields.size and every i, bit_field in field.bit_fields {
+    shows_bit_field(rows[i], action, bit_field, 8 * offset + all_bits(field.bit_fields[..i]).size)
+  }
+}
+
+// Whether there are rows for each of the station's commands, with the offset at which its windows
 // find that command.
-pub spec fn shows_commands(rows: [List<Text>], plant: Plant, layout: Layout, at: Int) -> Bool {
+pub spec fn shows_commands(rows: [Rows], plant: Plant, layout: Layout, at: Int) -> Bool {
   if not 0 <= at < min(plant.stations.size, layout.tables.size) { return false }
   wanted = plant.stations[at].commands
   slots = slots_taken(plant, layout.commands, layout.tables[at].commands)
   rows.size == wanted.size and slots.size == wanted.size and every i, id in wanted {
     id < plant.commands.size
-      and shows_field(
+      and shows_rows(
         rows[i],
         "takes",
-        plant.commands[id].name,
+        plant.commands[id],
         slot_start(plant, layout.commands, slots[i]),
-        plant.commands[id].value,
       )
   }
 }
@@ -107,12 +134,12 @@ pub spec fn reading_offset(readings: [Field], table: WindowTable, i: Int) -> Int
 }
 
 pub spec fn shows_readings(
-  rows: [List<Text>],
+  rows: [Rows],
   action: [u8],
   readings: [Field],
   table: WindowTable,
 ) -> Bool {
   rows.size == readings.size and every i, reading in readings {
-    shows_field(rows[i], action, reading.name, reading_offset(readings, table, i), reading.value)
+    shows_rows(rows[i], action, reading, reading_offset(readings, table, i))
   }
 }

@@ -2,15 +2,18 @@
 part proofs/trace
 
 import codec
+import ./bits { bit_at }
 import ./layout { Layout, WindowTable }
 import ./pass { Pass }
-import ./plant { CommandId, Field, Plant }
-import ./printed { reading_offset, shows_commands, shows_field, shows_readings }
+import ./plant { BitField, CommandId, Field, Plant }
+import ./printed {
+  reading_offset, shows_bit_field, shows_commands, shows_field, shows_readings, shows_rows,
+}
 import ./proofs/slots { bytes_of_run }
 import ./report { indented_table }
 import ./rules {
-  all_exist, are_apart, carries, command_bytes, covers_whole_slots, fits, has_room, is_safe,
-  selects_all, slot_at, slot_start, slots_taken, slots_under,
+  all_bits, all_exist, are_apart, carries, command_bytes, covers_whole_slots, fits, has_room,
+  is_safe, selects_all, slot_at, slot_start, slots_taken, slots_under,
 }
 import ./window { Window }
 
@@ -18,7 +21,10 @@ const dump_row_size = 20   // A round number, since the offsets are decimal.
 const max_shown_size = 16  // A longer value is cut short in a table, but is whole in the dumps.
 
 // A field, and where it lies in the message.
-data Placed { name: Str, bytes: Window }
+data Placed { field: read Field, bytes: Window }
+
+// A byte field's one row of cells, or a row for each field of a pack.
+pub type Rows = List<List<Text>>
 
 // Runs the pass. Its trace is many times the message's size, so it's passed to `add` in pieces.
 pub fn write_trace<E>(plant: Plant, layout: Layout, add: fn([u8]) fails E) {
@@ -34,8 +40,9 @@ pub fn write_trace<E>(plant: Plant, layout: Layout, add: fn([u8]) fails E) {
     invariant pass.visited == at and pass.is_intact(plant, layout)
 
     received = pass.visit_next(plant, layout)
-    rows = taken_rows(plant, layout, received, sent, at)
-      + written_rows(station.readings, layout.tables[at], sent)
+    var rows = List<List<Text>>()
+    append_rows(edit rows, taken_rows(plant, layout, received, sent, at))
+    append_rows(edit rows, written_rows(station.readings, layout.tables[at], sent))
     add("  At {station.name}\n{field_table(rows)}")
   }
 
@@ -44,19 +51,17 @@ pub fn write_trace<E>(plant: Plant, layout: Layout, add: fn([u8]) fails E) {
 
   var returned = List<List<Text>>()
   for at, station in plant.stations {
-    returned.append(returned_rows(station.readings, layout.tables[at], pass.message))
+    append_rows(edit returned, returned_rows(station.readings, layout.tables[at], pass.message))
   }
 
   add(field_table(returned))
 }
 
-fn taken_rows(
-  plant: Plant,
-  layout: Layout,
-  received: [u8],
-  sent: [Placed],
-  at: Int,
-) -> List<List<Text>> {
+fn append_rows(edit table: List<List<Text>>, take more: List<Rows>) {
+  for rows in take more { table.append(rows) }
+}
+
+fn taken_rows(plant: Plant, layout: Layout, received: [u8], sent: [Placed], at: Int) -> List<Rows> {
   proved require is_safe(plant, layout), selects_all(plant, layout), 0 <= at < plant.stations.size
   proved require received == command_bytes(plant, plant.stations[at].commands)
   proved require is_sent(sent, plant, layout.commands), is_in_order(sent)
@@ -64,51 +69,51 @@ fn taken_rows(
 
   spec wanted = plant.stations[at].commands
   spec slots = slots_taken(plant, layout.commands, layout.tables[at].commands)
-  var rows = List<List<Text>>(), local = 0
+  var rows = List<Rows>(), local = 0
   for i, command in commands_in(plant, layout, sent, layout.tables[at].commands) {
     invariant local == command_bytes(plant, wanted[..i]).size and rows.size == i
     invariant every j in 0..i {
-      shows_field(
+      shows_rows(
         rows[j],
         "takes",
-        plant.commands[wanted[j]].name,
+        plant.commands[wanted[j]],
         slot_start(plant, layout.commands, slots[j]),
-        plant.commands[wanted[j]].value,
       )
     }
 
     proof bytes_of_run(plant, wanted, i, i + 1)
-    rows.push(field_row("takes", command, received[local..][..command.bytes.size]))
+    rows.push(field_rows("takes", command, received[local..][..command.bytes.size]))
     local += command.bytes.size
   }
 
   rows
 }
 
-fn written_rows(readings: [Field], table: WindowTable, sent: [Placed]) -> List<List<Text>> {
+fn written_rows(readings: [Field], table: WindowTable, sent: [Placed]) -> List<Rows> {
   proved require has_room(table, readings, Int.max_value()), is_in_order(sent)
   claim shows_readings(result, "writes", readings, table)
 
-  var rows = List<List<Text>>()
+  var rows = List<Rows>()
   for i, reading in readings_in(readings, table) {
     invariant shows_readings(rows, "writes", readings[..i], table)
 
-    written = field_row("writes", reading, readings[i].value)
-    rows.push(written + reuse_note(overlapping(sent, reading.bytes)))
+    var written = field_rows("writes", reading, readings[i].value)
+    for edit row in written { row.append(reuse_note(overlapping(sent, reading.bytes))) }
+    rows.push(written)
   }
 
   rows
 }
 
-fn returned_rows(readings: [Field], table: WindowTable, message: [u8]) -> List<List<Text>> {
+fn returned_rows(readings: [Field], table: WindowTable, message: [u8]) -> List<Rows> {
   proved require carries(message, table, readings)
   claim shows_readings(result, "reads", readings, table)
 
-  var rows = List<List<Text>>()
+  var rows = List<Rows>()
   for i, reading in readings_in(readings, table) {
     invariant shows_readings(rows, "reads", readings[..i], table)
 
-    rows.push(field_row("reads", reading, message[reading.bytes.offset..reading.bytes.end()]))
+    rows.push(field_rows("reads", reading, message[reading.bytes.offset..reading.bytes.end()]))
   }
 
   rows
@@ -127,7 +132,7 @@ fn sent_commands(plant: Plant, layout: Layout) -> List<Placed> {
     invariant every command in sent { command.bytes.offset + command.bytes.size <= offset }
 
     command = plant.commands[id]
-    sent.push(Placed { name: command.name, bytes: Window { offset, size: command.value.size } })
+    sent.push(Placed { field: command, bytes: Window { offset, size: command.value.size } })
     offset += command.value.size
   }
 
@@ -153,7 +158,7 @@ fn commands_in(plant: Plant, layout: Layout, sent: [Placed], windows: [Window]) 
 fn readings_in(readings: [Field], table: WindowTable) -> List<Placed> {
   proved require has_room(table, readings, Int.max_value())
   claim result.size == readings.size and every i, reading in result {
-    reading.name == readings[i].name
+    reading.field == readings[i]
       and reading.bytes.offset == reading_offset(readings, table, i)
       and reading.bytes.size == readings[i].value.size
       and fits(reading.bytes, Int.max_value())
@@ -163,7 +168,7 @@ fn readings_in(readings: [Field], table: WindowTable) -> List<Placed> {
   for at, reading in readings {
     invariant offset == reading_offset(readings, table, at)
 
-    placed.push(Placed { name: reading.name, bytes: Window { offset, size: reading.value.size } })
+    placed.push(Placed { field: reading, bytes: Window { offset, size: reading.value.size } })
     offset += reading.value.size
   }
 
@@ -183,15 +188,47 @@ fn overlapping(sent: [Placed], bytes: Window) -> [Placed] {
 // The last cell of a reading's row, if it reuses any commands' bytes.
 fn reuse_note(overwritten: [Placed]) -> List<Text> {
   if overwritten.is_empty() { return [] }
-  ["over {overwritten.map(command => command.name).join(", ")}"]
+  ["over {overwritten.map(command => command.field.name).join(", ")}"]
 }
 
-fn field_row(action: Str, field: Placed, value: [u8]) -> List<Text> {
-  claim shows_field(result, action, field.name, field.bytes.offset, value)
+// The rows show `value`, which is what the pass found in the field's bytes.
+fn field_rows(action: Str, placed: Placed, value: [u8]) -> Rows {
+  proved require value == placed.field.value,
+    fits(placed.bytes, Int.max_value()),
+    placed.bytes.size == value.size
+  claim shows_rows(result, action, placed.field, placed.bytes.offset)
+
+  Placed { field, bytes } = placed
+  if field.bit_fields.is_empty() { return [byte_row(action, field.name, bytes.offset, value)] }
+
+  var rows = List<List<Text>>(), start = 0
+  for bit_field in field.bit_fields {
+    end = start + bit_field.bits.size
+    address = "at {bytes.offset + start / 8}.{start % 8}"
+    rows.push([action, bit_field.name, address, binary(value, start, end)])
+    start = end
+  }
+
+  rows
+}
+
+fn binary(bytes: [u8], start: Int, end: Int) -> Text {
+  proved require 0 <= start <= end <= 8 * bytes.size
+
+  var digits = ""
+  for at in reverse start..end {
+    digits.push(if bit_at(bytes, at) { '1' } else { '0' })
+  }
+
+  digits
+}
+
+fn byte_row(action: Str, name: Str, offset: Int, value: [u8]) -> List<Text> {
+  claim shows_field(result, action, name, offset, value)
 
   rest = if value.size > max_shown_size { "..." } else { "" }
   shown = codec.hex(value.first_items(max_shown_size)) + rest
-  [action, field.name, "at {field.bytes.offset}", shown]
+  [action, name, "at {offset}", shown]
 }
 
 fn field_table(rows: [List<Text>]) -> Text { indented_table(rows, []) }

@@ -83,3 +83,36 @@ test "memory follows the fields that are declared, however many stations take th
 
   expect stations_traced == station_count
 }
+
+test "a bit field's rows have its lowest bit's address, and all its digits" {
+  text = trace_of("""
+    station a windows 2
+      command x 1 = 7f
+      command mode 3 bits = 110
+      reading count 32 bits = 10000000000000000000000100000011
+    """)
+  expect text.ends_with("""
+      At a
+        takes   a/x      at 0    7f
+        takes   a/mode   at 1.0  110
+        writes  a/count  at 2.0  10000000000000000000000100000011
+      The controller gets back
+        0: 7f 06 03 01 00 80
+        reads  a/count  at 2.0  10000000000000000000000100000011
+
+    """)
+}
+
+test "a bit field's rows show what the pass delivered too" {
+  plant = parse("""
+    station a windows 1
+      reading y 3 bits = 001
+    station b windows 2
+      command x 3 bits = 010
+      reading y 3 bits = 100
+    """)
+  var damaged = plan(plant)
+  for edit table in damaged.tables { table.readings = Window { offset: 0, size: 1 } }
+  text = pass_trace(plant, damaged)
+  expect text.contains("takes   b/x  at 0.0  001\n") and text.contains("reads  a/y  at 0.0  100\n")
+}

@@ -1,10 +1,10 @@
 part of trace
 
-// Whether these are the commands in `ids`, each with its name and the bytes of its slot.
+// Whether these are the commands in `ids`, each with the bytes of its slot.
 spec fn is_sent(sent: [Placed], plant: Plant, ids: [CommandId]) -> Bool {
   sent.size == ids.size and every slot, id in ids {
     id < plant.commands.size
-      and sent[slot].name == plant.commands[id].name
+      and sent[slot].field == plant.commands[id]
       and sent[slot].bytes.offset == slot_start(plant, ids, slot)
       and sent[slot].bytes.size == plant.commands[id].value.size
   }
