@@ -1,8 +1,5 @@
-// Proposes an order in which each command could be sent just once.
-//
-// Two commands that are neighbors in a station's list can share a window if they're neighbors in
-// the message too, so this joins such pairs into chains. It's only a proposal, and the planner sees
-// whether every station's windows can reach it.
+// Proposes orders in which each command could be sent just once. They're only proposals, and the
+// planner sees whether every station's windows can reach them.
 import ./plant { CommandId, Plant, Station }
 import ./rules { all_exist }
 
@@ -18,6 +15,26 @@ type Chains {
     if link is some(id) { id < @next.size }
   }
 
+// The commands that stations list, in the file's order. A pack comes where its last member to be
+// declared does, so a station's own pack stays with that station's other commands.
+pub fn declared_order(plant: Plant) -> List<CommandId> {
+  claim never panics
+  claim terminates
+  claim all_exist(result, plant.commands.size)
+
+  var is_listed = List.filled(plant.commands.size, false)
+  for station in plant.stations {
+    for id in station.commands { is_listed[id] = true }
+  }
+
+  var order = List.filled_by(plant.commands.size, id => CommandId(id))
+  order.retain(id => is_listed[id])
+  order.sort_by_int(id => plant.members(id).max() else id)
+  order
+}
+
+// Two commands that are neighbors in a station's list can share a window if they're neighbors in
+// the message too, so this joins such pairs into chains.
 pub fn joined_order(plant: Plant) -> List<CommandId> {
   claim never panics
   claim terminates

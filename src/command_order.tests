@@ -33,3 +33,21 @@ test "the order has every command once" (stations: List<StationShape>) {
   plant = sample_plant(stations)
   expect joined_order(plant).sorted() == List.filled_by(plant.commands.size, id => CommandId(id))
 }
+
+test "the declared order has packs in place of their members" {
+  plant = parse("""
+    shared p 1 bit
+    shared q 1 bit
+    shared r 1
+    station a windows 1
+      command r
+      command q
+      command p
+      command x 1
+    station b windows 1
+      command y 1 bit
+      command p
+      command z 1
+    """)
+  expect declared_order(plant).map(id => plant.members(id)) == [[1, 0], [2], [3], [4, 0], [5]]
+}

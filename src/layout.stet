@@ -15,7 +15,7 @@
 // planner then also tries orders that have each command once, and keeps the shortest message.
 part proofs/layout
 
-import ./command_order { joined_order }
+import ./command_order { declared_order, joined_order }
 import ./command_stack { CommandStack }
 import ./plant { CommandId, Plant, Station, size_without_reuse_is_listed, total_size }
 import ./proofs/slots { selected_is_delivered, still_selects }
@@ -111,8 +111,7 @@ fn place_commands(plant: Plant) -> Layout {
   if not sends_any_again(plant, stacked.commands) { return stacked }
 
   joined = place_in_order(plant, joined_order(plant), stacked.size) else stacked
-  declared_order = List.filled_by(plant.commands.size, id => CommandId(id))
-  place_in_order(plant, declared_order, joined.size) else joined
+  place_in_order(plant, declared_order(plant), joined.size) else joined
 }
 
 fn sends_any_again(plant: Plant, sent: [CommandId]) -> Bool {

@@ -1,5 +1,5 @@
 import ./parse { parse }
-import ./samples { FieldSize, StationShape, sample_plant }
+import ./samples { FieldSize, StationShape, plant_text, sample_plant }
 
 test "a reading takes the bytes of an earlier station's commands" {
   layout = plan(parse("""
@@ -245,4 +245,24 @@ test "with one window for all commands or one for each, that holds if any order 
   expect_no_longer_than_known(stations, declared, slots => {
     if windows_for(slots) == 1 { 1 } else { slots.size }
   })
+}
+
+// Writes each byte field of up to 4 bytes as two bit fields, which make one pack of its size.
+fn as_packs(text: Str) -> Text {
+  lines = text.lines().map(line => match line.words().list() {
+    ["command", name] => "command {name}_low\ncommand {name}_high"
+    [kind, name, size] if size.to_int() is some(bytes) and bytes <= 4 => {
+      "{kind} {name}_low 3 bits\n{kind} {name}_high {8 * bytes - 3} bits"
+    }
+    else => "{line}"
+  })
+
+  lines.join("\n")
+}
+
+test "a pack is placed just as a byte field of its size would be" (stations: List<StationShape>) {
+  text = plant_text(stations)
+  of_bytes = plan(parse(text))
+  of_packs = plan(parse(as_packs(text)))
+  expect of_packs.size == of_bytes.size and of_packs.tables == of_bytes.tables
 }

@@ -9,6 +9,7 @@
 // `COUNT bits [= BINARY]`, or `bit`, can take the place of `SIZE [= HEX]`.
 import codec
 import ./bits { Bits }
+import ./pack { packed_plant }
 import ./plant { BitField, CommandId, Field, Plant, Station }
 import ./rules { is_command_list }
 
@@ -81,7 +82,7 @@ pub fn parse(input: [u8]) -> Plant {
   }
 
   Parser { commands, stations, line, .. } = take parser
-  Plant.of(commands, stations) else fail Mistake { line, problem: :too_large }
+  packed_plant(commands, stations) else fail Mistake { line, problem: :too_large }
 }
 
 fn Parser.add_line(edit self, bytes: [u8]) {

@@ -7,10 +7,10 @@ import ./rules {
 
 pub data BitField { name: Text, bits: Bits }
 
-// A command or a reading, in whole bytes. Its size is that of its value, which is what the
-// simulated pass carries. A bit field is held as a pack that has nothing else in it.
+// Whole bytes that are placed together: a byte field, or a pack of bit fields. Its size is that of
+// its value, which is what the simulated pass carries. A bit field starts as a pack of one.
 pub type Field {
-  pub readonly name: Text,
+  pub readonly name: Text,  // A pack of several has none.
   pub readonly value: List<u8>,
   pub readonly bit_fields: List<BitField>,  // Those of a pack, in order. A byte field has none.
 }
@@ -31,6 +31,10 @@ pub fn Field.of_bits(take name: Text, take bit_fields: List<BitField>) -> Field 
   Field { name, value: to_bytes(bit_fields.flat_map(field => field.bits)), bit_fields }
 }
 
+pub fn Field.is_pack(self) -> Bool { not @bit_fields.is_empty() }
+
+pub fn Field.bit_count(self) -> Size { @bit_fields.sum(field => field.bits.size) }
+
 // A position in a plant's list of commands.
 pub type CommandId = Size
 
@@ -47,8 +51,11 @@ pub data Station {
 pub fn Station.command_windows(self) -> Int { @max_windows - Int(not @readings.is_empty()) }
 
 pub type Plant {
+  // The commands as they're declared, and then the packs of several. A station lists such a pack in
+  // place of its members, so a bit command may be on no station's list.
   pub readonly commands: List<Field>,
   pub readonly stations: List<Station>,
+  pub readonly packs: Map<CommandId, List<CommandId>>,  // The members of each pack of several.
 
   // The message's size if every station had bytes of its own for each field on its list. Every
   // offset is within it, so none can overflow.
@@ -59,11 +66,15 @@ pub type Plant {
   claim @size_without_reuse == listed_size(@commands, @stations)
 
 // Returns none if the fields add up to more than an Int can hold.
-pub fn Plant.of(take commands: List<Field>, take stations: List<Station>) -> Plant? {
+pub fn Plant.of(
+  take commands: List<Field>,
+  take stations: List<Station>,
+  take packs: Map<CommandId, List<CommandId>> = Map(),
+) -> Plant? {
   proved require every station in stations { is_command_list(station.commands, commands.size) }
   claim (result is none) == (listed_size(commands, stations) > Int.max_value())
   claim if result is some(plant) {
-    plant.commands == old commands and plant.stations == old stations
+    plant.commands == old commands and plant.stations == old stations and plant.packs == old packs
   }
 
   var size = 0
@@ -72,8 +83,11 @@ pub fn Plant.of(take commands: List<Field>, take stations: List<Station>) -> Pla
     for reading in station.readings { size = try size.checked_add(reading.value.size) }
   }
 
-  Plant { commands, stations, size_without_reuse: size }
+  Plant { commands, stations, packs, size_without_reuse: size }
 }
+
+// The declared commands that are sent when this one is.
+pub fn Plant.members(self, id: CommandId) -> List<CommandId> { @packs.get(id) else [id] }
 
 pub fn total_size(fields: [Field]) -> Int {
   proved require reading_bytes(fields).size <= Int.max_value()

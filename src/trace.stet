@@ -199,7 +199,7 @@ fn field_rows(action: Str, placed: Placed, value: [u8]) -> Rows {
   claim shows_rows(result, action, placed.field, placed.bytes.offset)
 
   Placed { field, bytes } = placed
-  if field.bit_fields.is_empty() { return [byte_row(action, field.name, bytes.offset, value)] }
+  if not field.is_pack() { return [byte_row(action, field.name, bytes.offset, value)] }
 
   var rows = List<List<Text>>(), start = 0
   for bit_field in field.bit_fields {
