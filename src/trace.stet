@@ -20,8 +20,14 @@ import ./window { Window }
 const dump_row_size = 20   // A round number, since the offsets are decimal.
 const max_shown_size = 16  // A longer value is cut short in a table, but is whole in the dumps.
 
+// No list is longer, so every bit of a message that's in memory has an address that fits an Int.
+const max_message_size = 1 << 56
+
 // A field, and where it lies in the message.
 data Placed { field: read Field, bytes: Window }
+
+// A byte field or a bit field, and where it starts and ends in the message, counted in bits.
+data Span { name: Str, start: Int, end: Int }
 
 // A byte field's one row of cells, or a row for each field of a pack.
 pub type Rows = List<List<Text>>
@@ -35,6 +41,7 @@ pub fn write_trace<E>(plant: Plant, layout: Layout, add: fn([u8]) fails E) {
   write_dump(pass.message, add)
 
   sent = sent_commands(plant, layout)
+  sent_spans = sent.flat_map(spans_of)
   for at, station in plant.stations {
     // No station so far has harmed a command that's still to be taken, or another's readings.
     invariant pass.visited == at and pass.is_intact(plant, layout)
@@ -42,7 +49,7 @@ pub fn write_trace<E>(plant: Plant, layout: Layout, add: fn([u8]) fails E) {
     received = pass.visit_next(plant, layout)
     var rows = List<List<Text>>()
     append_rows(edit rows, taken_rows(plant, layout, received, sent, at))
-    append_rows(edit rows, written_rows(station.readings, layout.tables[at], sent))
+    append_rows(edit rows, written_rows(station.readings, layout.tables[at], sent_spans))
     add("  At {station.name}\n{field_table(rows)}")
   }
 
@@ -89,8 +96,8 @@ fn taken_rows(plant: Plant, layout: Layout, received: [u8], sent: [Placed], at: 
   rows
 }
 
-fn written_rows(readings: [Field], table: WindowTable, sent: [Placed]) -> List<Rows> {
-  proved require has_room(table, readings, Int.max_value()), is_in_order(sent)
+fn written_rows(readings: [Field], table: WindowTable, sent: [Span]) -> List<Rows> {
+  proved require has_room(table, readings, max_message_size)
   claim shows_readings(result, "writes", readings, table)
 
   var rows = List<Rows>()
@@ -98,7 +105,7 @@ fn written_rows(readings: [Field], table: WindowTable, sent: [Placed]) -> List<R
     invariant shows_readings(rows, "writes", readings[..i], table)
 
     var written = field_rows("writes", reading, readings[i].value)
-    for edit row in written { row.append(reuse_note(overlapping(sent, reading.bytes))) }
+    for row, span in spans_of(reading) { written[row].append(reuse_note(sent, span)) }
     rows.push(written)
   }
 
@@ -185,31 +192,49 @@ fn overlapping(sent: [Placed], bytes: Window) -> [Placed] {
   sent[first..end]
 }
 
-// The last cell of a reading's row, if it reuses any commands' bytes.
-fn reuse_note(overwritten: [Placed]) -> List<Text> {
+// A pack's spare bits are in no span.
+fn spans_of(placed: Placed) -> List<Span> {
+  proved require fits(placed.bytes, max_message_size), placed.bytes.size == placed.field.value.size
+
+  Placed { field, bytes } = placed
+  var start = 8 * bytes.offset
+  if not field.is_pack() {
+    return [Span { name: field.name, start, end: 8 * bytes.end() }]
+  }
+
+  var spans = List<Span>()
+  for bit_field in field.bit_fields {
+    end = start + bit_field.bits.size
+    spans.push(Span { name: bit_field.name, start, end })
+    start = end
+  }
+
+  spans
+}
+
+// The last cell of a reading's row, if it reuses any commands' bits. `sent` is in order.
+fn reuse_note(sent: [Span], reading: Span) -> List<Text> {
+  rest = sent[sent.partition_point(command => command.end <= reading.start)..]
+  overwritten = rest[..rest.partition_point(command => command.start < reading.end)]
   if overwritten.is_empty() { return [] }
-  ["over {overwritten.map(command => command.field.name).join(", ")}"]
+  ["over {overwritten.map(command => command.name).join(", ")}"]
 }
 
 // The rows show `value`, which is what the pass found in the field's bytes.
 fn field_rows(action: Str, placed: Placed, value: [u8]) -> Rows {
   proved require value == placed.field.value,
-    fits(placed.bytes, Int.max_value()),
+    fits(placed.bytes, max_message_size),
     placed.bytes.size == value.size
   claim shows_rows(result, action, placed.field, placed.bytes.offset)
 
   Placed { field, bytes } = placed
   if not field.is_pack() { return [byte_row(action, field.name, bytes.offset, value)] }
 
-  var rows = List<List<Text>>(), start = 0
-  for bit_field in field.bit_fields {
-    end = start + bit_field.bits.size
-    address = "at {bytes.offset + start / 8}.{start % 8}"
-    rows.push([action, bit_field.name, address, binary(value, start, end)])
-    start = end
-  }
-
-  rows
+  base = 8 * bytes.offset
+  spans_of(placed).map(span => {
+    digits = binary(value, span.start - base, span.end - base)
+    [action, span.name, "at {span.start / 8}.{span.start % 8}", digits]
+  })
 }
 
 fn binary(bytes: [u8], start: Int, end: Int) -> Text {

@@ -116,3 +116,43 @@ test "a bit field's rows show what the pass delivered too" {
   text = pass_trace(plant, damaged)
   expect text.contains("takes   b/x  at 0.0  001\n") and text.contains("reads  a/y  at 0.0  100\n")
 }
+
+test "a reading names the commands whose bits it replaces, and spare bits count on neither side" {
+  text = trace_of("""
+    station a windows 1
+      command w 2 bits
+      command x 3 bits
+      command y 1
+      command z 1 bit
+      command hidden 7 bits
+    station b windows 1
+      reading first 3 bits
+      reading second 2 bits
+      reading third 3 bits
+      reading fourth 9 bits
+    """)
+  expect text.contains("""
+      At b
+        writes  b/first   at 0.0  111        over a/w, a/x
+        writes  b/second  at 0.3  11         over a/x
+        writes  b/third   at 0.5  111
+        writes  b/fourth  at 1.0  111111111  over a/y, a/z
+      The controller gets back
+        0: ff ff 01
+
+    """)
+}
+
+test "a byte reading names each copy of a bit field that it replaces" {
+  text = trace_of("""
+    shared stop 1 bit
+    station a windows 1
+      command stop
+      command run 1 bit
+    station b windows 1
+      command stop
+    station c windows 1
+      reading level 2
+    """)
+  expect text.contains("writes  c/level  at 0  0102  over stop, stop, a/run\n")
+}
