@@ -1,9 +1,10 @@
 // What the report has to say about a layout, for the claims. Nothing here is built.
 import codec
 import ./layout { Layout, WindowTable }
-import ./plant { BitField, Field, Plant, Station }
+import ./plant { BitField, CommandId, Field, Plant, Station }
 import ./rules {
-  all_bits, listed_commands, listed_readings, reading_bytes, slot_start, slots_taken, windows_used,
+  members_of, all_bits, listed_commands, listed_readings, reading_bytes, slot_start, slots_taken,
+  windows_used,
 }
 import ./trace { Rows }
 import ./window { Window }
@@ -21,18 +22,27 @@ pub spec fn size_line(plant: Plant, layout: Layout) -> [u8] {
     + " with no reuse)\n"
 }
 
+// How often a declared command is in the message, by itself or in a pack.
+pub spec fn copies_sent(plant: Plant, sent: [CommandId], declared: Int) -> Int {
+  sent.count(id => any member in members_of(plant.packs, id) { member == declared })
+}
+
 // A line for each of the first `count` commands that's sent more than once.
 pub spec fn repeat_lines(plant: Plant, layout: Layout, count: Int) -> [u8] {
   if not 0 < count <= plant.commands.size { return [] }
   earlier = repeat_lines(plant, layout, count - 1)
-  times = layout.commands.count(id => id == count - 1)
+  times = copies_sent(plant, layout.commands, count - 1)
   if times <= 1 { return earlier }
   earlier
     + "  "
     + plant.commands[count - 1].name
     + " is sent "
     + decimal_with_commas(times)
-    + " times, to save windows\n"
+    + if plant.commands[count - 1].bit_fields.size > 0 {
+      " times\n"
+    } else {
+      " times, to save windows\n"
+    }
 }
 
 pub spec fn table_heading(station: Station, table: WindowTable) -> [u8] {

@@ -4,7 +4,7 @@ part proofs/report
 import unicode { Align }
 import ./layout { Layout, WindowTable }
 import ./plant { Plant, Station, size_without_reuse_is_listed }
-import ./printed { mapped_size, repeat_lines, shows_table, size_line, table_heading }
+import ./printed { copies_sent, mapped_size, repeat_lines, shows_table, size_line, table_heading }
 import ./rules { all_exist, command_bytes, covered, delivers, is_safe, windows_used }
 import ./window { Window }
 
@@ -21,18 +21,19 @@ pub fn summary(plant: Plant, layout: Layout) -> Text {
 
   var times_sent = List.filled(plant.commands.size, 0)
   for at, id in layout.commands {
-    invariant every i, times in times_sent {
-      times == layout.commands[..at].count(sent => sent == i)
-    }
+    invariant every i, times in times_sent { times == copies_sent(plant, layout.commands[..at], i) }
 
-    times_sent[id] += 1
+    for member in plant.members(id) { times_sent[member] += 1 }
   }
 
   for id, times in times_sent {
     invariant text == size_line(plant, layout) + repeat_lines(plant, layout, id)
 
     if times > 1 {
-      text.add("  {plant.commands[id].name} is sent {times.with_commas()} times, to save windows\n")
+      // A bit field is also sent again for being in different packs, so its line gives no reason.
+      command = plant.commands[id]
+      reason = if command.is_pack() { "" } else { ", to save windows" }
+      text.add("  {command.name} is sent {times.with_commas()} times{reason}\n")
     }
   }
 

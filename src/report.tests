@@ -39,3 +39,32 @@ test "a station's command windows follow each other in its memory" {
 
     """
 }
+
+test "a bit field that's sent again gets a line with no reason, in the order declared" {
+  plant = parse("""
+    shared horn 1 bit
+    shared clock 1
+    shared stop 1 bit
+    shared once 1 bit
+    station a windows 1
+      command stop
+      command horn
+      command clock
+      command x 1
+    station b windows 1
+      command stop
+      command horn
+      command clock
+      command y 1 bit
+    station c windows 1
+      command once
+      command stop
+    """)
+  expect summary(plant, plan(plant)) == """
+    Message: 7 bytes (7 with no reuse)
+      horn is sent 2 times
+      clock is sent 2 times, to save windows
+      stop is sent 3 times
+
+    """
+}

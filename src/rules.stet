@@ -30,6 +30,11 @@ pub spec fn holds_bits(bytes: [u8], bits: [Bool]) -> Bool {
     and every at in 0..8 * bytes.size { is_set(bytes, at) == (at < bits.size and bits[at]) }
 }
 
+// The declared commands that an id stands for: a pack's members, or else just that command.
+pub spec fn members_of(packs: Map<CommandId, List<CommandId>>, id: CommandId) -> [CommandId] {
+  if packs.get(id) is some(members) { members } else { [id] }
+}
+
 pub spec fn size_of(commands: [Field], id: Int) -> Int {
   if 0 <= id < commands.size { commands[id].value.size } else { 0 }
 }
