@@ -80,3 +80,363 @@ test "a reader that goes away ends the tool with 141" with scenarios {
     expect process.wait_for_exit(1m) == 141
   })
 }
+
+fn expect_report(plant: Str, report: Str) {
+  with_tool(() => {
+    expect run_command("", input: plant) == CommandResult { stdout: report }
+  })
+}
+
+test "bit fields share a byte, and readings reuse it bit by bit" with scenarios {
+  plant = """
+    station feeder windows 2
+      command run 1 bit = 1
+      reading running 1 bit = 1
+      command mode 3 bits = 101
+      command lamps 4 bits = 1111
+    station belt windows 2
+      command run 1 bit = 1
+      command reverse 1 bit = 0
+      reading drift 2 bits = 10
+      reading rope 1 bit = 0
+    station bin windows 1
+      reading high 1 bit = 1
+      reading low 1 bit = 0
+      reading chute 1 bit = 1
+    """
+  expect_report(plant, """
+    Message: 3 bytes (5 with no reuse)
+
+    Window tables
+      feeder uses 2 of 2 windows
+        maps      offset  size  local
+        commands       1     1      0
+        readings       2     1      0
+      belt uses 2 of 2 windows
+        maps      offset  size  local
+        commands       0     1      0
+        readings       1     1      0
+      bin uses 1 of 1 window
+        maps      offset  size  local
+        readings       0     1      0
+
+    One pass
+      The controller sends
+        0: 01 fb 00
+      At feeder
+        takes   feeder/run      at 1.0  1
+        takes   feeder/mode     at 1.1  101
+        takes   feeder/lamps    at 1.4  1111
+        writes  feeder/running  at 2.0  1
+      At belt
+        takes   belt/run      at 0.0  1
+        takes   belt/reverse  at 0.1  0
+        writes  belt/drift    at 1.0  10  over feeder/run, feeder/mode
+        writes  belt/rope     at 1.2  0   over feeder/mode
+      At bin
+        writes  bin/high   at 0.0  1  over belt/run
+        writes  bin/low    at 0.1  0  over belt/reverse
+        writes  bin/chute  at 0.2  1
+      The controller gets back
+        0: 05 02 01
+        reads  feeder/running  at 2.0  1
+        reads  belt/drift      at 1.0  10
+        reads  belt/rope       at 1.2  0
+        reads  bin/high        at 0.0  1
+        reads  bin/low         at 0.1  0
+        reads  bin/chute       at 0.2  1
+
+    """)
+}
+
+test "a bit field can run on into other bytes, and byte fields start at whole ones" with scenarios {
+  plant = """
+    station valve windows 2
+      command open 1 bit
+      command position 12 bits = 101010111100
+      command ramp 1 = 7f
+      command trim 3 bit = 011
+    station scale windows 1
+      reading steady 1 bits = 0
+      reading count 32 bits = 10000000000000000000000100000011
+      reading tare 2 = 0abc
+      reading range 2 bits
+    """
+  expect_report(plant, """
+    Message: 8 bytes (12 with no reuse)
+
+    Window tables
+      valve uses 1 of 2 windows
+        maps      offset  size  local
+        commands       0     4      0
+      scale uses 1 of 1 window
+        maps      offset  size  local
+        readings       0     8      0
+
+    One pass
+      The controller sends
+        0: 79 15 7f 03 00 00 00 00
+      At valve
+        takes  valve/open      at 0.0  1
+        takes  valve/position  at 0.1  101010111100
+        takes  valve/ramp      at 2    7f
+        takes  valve/trim      at 3.0  011
+      At scale
+        writes  scale/steady  at 0.0  0                                 over valve/open
+        writes  scale/count   at 0.1  10000000000000000000000100000011  over valve/position, valve/ramp, valve/trim
+        writes  scale/tare    at 5    0abc
+        writes  scale/range   at 7.0  11
+      The controller gets back
+        0: 06 02 00 00 01 0a bc 03
+        reads  scale/steady  at 0.0  0
+        reads  scale/count   at 0.1  10000000000000000000000100000011
+        reads  scale/tare    at 5    0abc
+        reads  scale/range   at 7.0  11
+
+    """)
+}
+
+test "a station's own pack has a copy of a shared bit field" with scenarios {
+  plant = """
+    shared stop 1 bit = 1
+    station crusher windows 4
+      command stop
+      command run 1 bit = 0
+      reading load 1 = 2a
+    station belt windows 4
+      command run 1 bit = 1
+      command slow 1 bit = 0
+      command stop
+      reading load 1 = 11
+    station mill windows 4
+      command stop
+      command run 1 bit = 1
+      reading load 1 = 63
+    """
+  expect_report(plant, """
+    Message: 4 bytes (6 with no reuse)
+      stop is sent 3 times
+
+    Window tables
+      crusher uses 2 of 4 windows
+        maps      offset  size  local
+        commands       2     1      0
+        readings       3     1      0
+      belt uses 2 of 4 windows
+        maps      offset  size  local
+        commands       1     1      0
+        readings       2     1      0
+      mill uses 2 of 4 windows
+        maps      offset  size  local
+        commands       0     1      0
+        readings       1     1      0
+
+    One pass
+      The controller sends
+        0: 03 05 01 00
+      At crusher
+        takes   stop          at 2.0  1
+        takes   crusher/run   at 2.1  0
+        writes  crusher/load  at 3    2a
+      At belt
+        takes   belt/run   at 1.0  1
+        takes   belt/slow  at 1.1  0
+        takes   stop       at 1.2  1
+        writes  belt/load  at 2    11  over stop, crusher/run
+      At mill
+        takes   stop       at 0.0  1
+        takes   mill/run   at 0.1  1
+        writes  mill/load  at 1    63  over belt/run, belt/slow, stop
+      The controller gets back
+        0: 03 63 11 2a
+        reads  crusher/load  at 3  2a
+        reads  belt/load     at 2  11
+        reads  mill/load     at 1  63
+
+    """)
+}
+
+test "packs of just the same shared commands are sent once" with scenarios {
+  plant = """
+    shared stop 1 bit = 0
+    shared recipe 7 bits = 1000011
+    shared horn 1 bit = 1
+    station crusher windows 4
+      command stop
+      command recipe
+      command run 1 bit = 1
+      reading tripped 1 bit = 0
+    station belt windows 4
+      command horn
+      command speed 2 = 0078
+      command stop
+      command recipe
+      reading tonnage 2 = 0186
+    station beacon windows 1
+      command horn
+    """
+  expect_report(plant, """
+    Message: 7 bytes (10 with no reuse)
+
+    Window tables
+      crusher uses 2 of 4 windows
+        maps      offset  size  local
+        commands       3     2      0
+        readings       6     1      0
+      belt uses 2 of 4 windows
+        maps      offset  size  local
+        commands       0     4      0
+        readings       4     2      0
+      beacon uses 1 of 1 window
+        maps      offset  size  local
+        commands       0     1      0
+
+    One pass
+      The controller sends
+        0: 01 00 78 86 01 00 00
+      At crusher
+        takes   stop             at 3.0  0
+        takes   recipe           at 3.1  1000011
+        takes   crusher/run      at 4.0  1
+        writes  crusher/tripped  at 6.0  0
+      At belt
+        takes   horn          at 0.0  1
+        takes   belt/speed    at 1    0078
+        takes   stop          at 3.0  0
+        takes   recipe        at 3.1  1000011
+        writes  belt/tonnage  at 4    0186     over crusher/run
+      At beacon
+        takes  horn  at 0.0  1
+      The controller gets back
+        0: 01 00 78 86 01 86 00
+        reads  crusher/tripped  at 6.0  0
+        reads  belt/tonnage     at 4    0186
+
+    """)
+}
+
+test "bit fields and byte commands that are sent again are listed together" with scenarios {
+  plant = """
+    shared stop 1 bit = 1
+    shared clock 2 = 1234
+    shared reset 1 bit = 0
+    station a windows 1
+      command clock
+      command stop
+      command reset
+      command speed 1 = 0a
+    station b windows 1
+      command clock
+      command stop
+      command reset
+      command speed 1 = 0b
+    station c windows 1
+      command reset
+      command stop
+    """
+  expect_report(plant, """
+    Message: 9 bytes (9 with no reuse)
+      stop is sent 3 times
+      clock is sent 2 times, to save windows
+      reset is sent 3 times
+
+    Window tables
+      a uses 1 of 1 window
+        maps      offset  size  local
+        commands       5     4      0
+      b uses 1 of 1 window
+        maps      offset  size  local
+        commands       1     4      0
+      c uses 1 of 1 window
+        maps      offset  size  local
+        commands       0     1      0
+
+    One pass
+      The controller sends
+        0: 02 12 34 01 0b 12 34 01 0a
+      At a
+        takes  clock    at 5    1234
+        takes  stop     at 7.0  1
+        takes  reset    at 7.1  0
+        takes  a/speed  at 8    0a
+      At b
+        takes  clock    at 1    1234
+        takes  stop     at 3.0  1
+        takes  reset    at 3.1  0
+        takes  b/speed  at 4    0b
+      At c
+        takes  reset  at 0.0  0
+        takes  stop   at 0.1  1
+      The controller gets back
+        0: 02 12 34 01 0b 12 34 01 0a
+
+    """)
+}
+
+test "a byte field can be called bit or bits" with scenarios {
+  plant = """
+    shared stop 1 = 00
+    station crusher windows 3
+      command speed 2 = 01f4
+      command stop
+      reading bits 1 = 01
+    station belt windows 2
+      command stop
+      reading bit 2 = 0abc
+    """
+  expect_report(plant, """
+    Message: 4 bytes (7 with no reuse)
+
+    Window tables
+      crusher uses 3 of 3 windows
+        maps      offset  size  local
+        commands       1     2      0
+        commands       0     1      2
+        readings       3     1      0
+      belt uses 2 of 2 windows
+        maps      offset  size  local
+        commands       0     1      0
+        readings       1     2      0
+
+    One pass
+      The controller sends
+        0: 00 01 f4 00
+      At crusher
+        takes   crusher/speed  at 1  01f4
+        takes   stop           at 0  00
+        writes  crusher/bits   at 3  01
+      At belt
+        takes   stop      at 0  00
+        writes  belt/bit  at 1  0abc  over crusher/speed
+      The controller gets back
+        0: 00 0a bc 01
+        reads  crusher/bits  at 3  01
+        reads  belt/bit      at 1  0abc
+
+    """)
+}
+
+test "a mistake in a bit field is reported with its line, and nothing is printed" with scenarios {
+  too_wide = """
+    station scale windows 1
+      reading steady 1 bit
+      reading count 33 bits
+    """
+  too_few_digits = """
+    station valve windows 1
+      command open 1 bit = 1
+      command mode 3 bits = 001
+      command trim 3 bits = 01
+    """
+  with_tool(() => {
+    expect run_command("", input: too_wide) == CommandResult {
+      exit_code: 1,
+      stderr: "plant-image: line 3: a bit field has from 1 to 32 bits\n",
+    }
+
+    expect run_command("", input: too_few_digits) == CommandResult {
+      exit_code: 1,
+      stderr: "plant-image: line 4: a value needs one binary digit for each bit of the field\n",
+    }
+  })
+}
