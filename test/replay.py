@@ -4,6 +4,9 @@
 This plays the stations from the printed tables, on the bytes of the first dump, and expects to end
 with the second. Each byte also has a label that says whose it is, so that a wrong one can't pass by
 having the right value.
+
+A byte field's value is bytes here, and a bit field's is a string of binary digits. A block is a tuple
+of the fields that are placed together: one byte field, or a pack.
 """
 import os
 import random
@@ -15,12 +18,23 @@ Station = namedtuple("Station", "name max_windows commands readings")
 TINY_SIZES = [1, 2, 3, 4]
 # These fall on both sides of where a value is cut short, a dump wraps and a number gets a comma.
 MIXED_SIZES = TINY_SIZES * 3 + [15, 16, 17, 19, 20, 21, 255, 256, 999, 1000]
+# A size in quotes is a number of bits. The narrow ones often add up to whole bytes.
+NARROW_BITS = [1, "1", "1", "2", "4", "4", "4", "6", "8"]
+MIXED_BITS = MIXED_SIZES + [str(count) for count in range(1, 33)]
 
 seen = Counter()  # How often each of the rarer cases was checked.
 
 
 def fewest_windows(commands, readings):
     return bool(commands) + bool(readings)
+
+
+def is_bits(value):
+    return isinstance(value, str)
+
+
+def random_value(rng, size):
+    return f"{rng.getrandbits(int(size)):0{size}b}" if is_bits(size) else rng.randbytes(size)
 
 
 def random_plant(rng, station_count, max_fields, sizes):
@@ -38,12 +52,14 @@ def random_plant(rng, station_count, max_fields, sizes):
         stations.append(Station(name, windows, commands, readings))
 
     fields = dict.fromkeys(field for s in stations for field in s.commands + s.readings)
-    return stations, {field: rng.randbytes(rng.choice(sizes)) for field in fields}
+    return stations, {field: random_value(rng, rng.choice(sizes)) for field in fields}
 
 
 def plant_text(stations, values):
     def declare(kind, field):
-        return f"{kind} {field.split('/')[-1]} {len(values[field])} = {values[field].hex()}"
+        value = values[field]
+        rest = f"bits = {value}" if is_bits(value) else f"= {value.hex()}"
+        return f"{kind} {field.split('/')[-1]} {len(value)} {rest}"
 
     lines = [declare("shared", field) for field in values if "/" not in field]
     for station in stations:
@@ -51,6 +67,41 @@ def plant_text(stations, values):
         lines += [declare("command", f) if "/" in f else f"command {f}" for f in station.commands]
         lines += [declare("reading", field) for field in station.readings]
     return "\n".join(lines)
+
+
+def blocks_of(fields, values):
+    blocks, bit_count = [], 0
+    for field in fields:
+        if is_bits(values[field]) and bit_count % 8:
+            blocks[-1].append(field)
+        else:
+            blocks.append([field])
+        bit_count = bit_count + len(values[field]) if is_bits(values[field]) else 0
+    return list(map(tuple, blocks))
+
+
+def block_bytes(block, values):
+    if not is_bits(values[block[0]]):
+        return values[block[0]]
+    digits = "".join(values[field] for field in reversed(block))
+    return int(digits, 2).to_bytes((len(digits) + 7) // 8, "little")
+
+
+def packed(stations, values):
+    """Returns the stations with blocks in place of their fields, and each block's bytes."""
+    stations = [
+        s._replace(commands=blocks_of(s.commands, values), readings=blocks_of(s.readings, values))
+        for s in stations
+    ]
+    return stations, {b: block_bytes(b, values) for s in stations for b in s.commands + s.readings}
+
+
+def spans(block, offset, values):
+    """Gives each of the block's fields with its start and end in the message, counted in bits."""
+    end = 8 * offset
+    for field in block:
+        start, end = end, end + len(values[field]) * (1 if is_bits(values[field]) else 8)
+        yield field, start, end
 
 
 def run(stations, values):
@@ -112,16 +163,20 @@ class Report:
         assert len(message) == size
         return message
 
-    def expect_row(self, action, field, offset, value, overwritten=()):
-        shown = value.hex() if len(value) <= 16 else value[:16].hex() + "..."
+    def expect_row(self, action, field, first_bit, value, overwritten=()):
+        if is_bits(value):
+            address, shown = f"{first_bit // 8}.{first_bit % 8}", value
+            seen["a bit field that runs on"] += first_bit % 8 > 0 and first_bit % 8 + len(value) > 8
+        else:
+            address, shown = first_bit // 8, value[:16].hex() + ("..." if len(value) > 16 else "")
+            seen["a value that's cut short"] += len(value) > 16
         note = " over " + ", ".join(overwritten) if overwritten else ""
-        self.expect(f"{action} {field} at {offset} {shown}{note}")
-        seen["a value that's cut short"] += len(value) > 16
+        self.expect(f"{action} {field} at {address} {shown}{note}")
         seen["a reading over several commands"] += len(overwritten) > 1
 
 
 def place(fields, offsets, values):
-    """Splits a station's memory into its fields, and gives each one's start and end."""
+    """Splits a station's memory into its blocks, and gives each one's start and end."""
     placed, local = [], 0
     for field in fields:
         start, size = offsets[local], len(values[field])
@@ -155,9 +210,10 @@ def tightest_fit(takes, writes):
     return tightest
 
 
-def check(stations, values):
+def check(stations, field_values):
     """Checks the whole report, and returns how many bytes longer the message is than it must be."""
-    result = run(stations, values)
+    result = run(stations, field_values)
+    stations, values = packed(stations, field_values)
     assert (result.returncode, result.stderr) == (0, ""), result.stderr
     report = Report(result.stdout)
 
@@ -173,34 +229,49 @@ def check(stations, values):
         takes.append(place(station.commands, commands, values))
         writes.append(place(station.readings, readings, values))
 
-    # A byte's label is its field, and where that copy of the field starts.
-    sent_labels, copies = [None] * size, defaultdict(set)
+    # A byte's label is its block, and where that copy of the block starts. A bit's is its field, and
+    # where that copy of the field starts.
+    sent_labels, sent_bits = [None] * size, [None] * (8 * size)
+    copies, field_copies = defaultdict(set), defaultdict(set)
     for placed in takes:
-        for field, start, end in placed:
-            sent_labels[start:end] = [(field, start)] * (end - start)
-            copies[field].add(start)
+        for block, start, end in placed:
+            if start in copies[block]:
+                seen["a pack that's shared"] += len(block) > 1
+                continue
+            sent_labels[start:end] = [(block, start)] * (end - start)
+            copies[block].add(start)
+            for field, low, high in spans(block, start, field_values):
+                sent_bits[low:high] = [(field, low)] * (high - low)
+                field_copies[field].add(low)
 
-    repeats = [(field, len(copies[field])) for field in values if len(copies[field]) > 1]
-    assert sent_again == [f"{field} is sent {n:,} times, to save windows" for field, n in repeats]
-    seen["a command that's sent again"] += len(repeats)
+    expected = []
+    for field, value in field_values.items():
+        if (times := len(field_copies.get(field, ()))) > 1:
+            reason = "" if is_bits(value) else ", to save windows"
+            expected.append(f"{field} is sent {times:,} times{reason}")
+            seen[f"a {'bit field' if is_bits(value) else 'command'} that's sent again"] += 1
+    assert sent_again == expected
 
     report.expect("", "One pass", "The controller sends")
     message, labels = report.dump(size), list(sent_labels)
     assert not any(byte for byte, label in zip(message, labels) if label is None)
 
     def expect_intact(action, placed):
-        for field, start, end in placed:
-            assert message[start:end] == values[field], field
-            assert labels[start:end] == [(field, start)] * (end - start), field
-            report.expect_row(action, field, start, values[field])
+        for block, start, end in placed:
+            assert message[start:end] == values[block], block
+            assert labels[start:end] == [(block, start)] * (end - start), block
+            for field, low, _ in spans(block, start, field_values):
+                report.expect_row(action, field, low, field_values[field])
 
     for station, taken, written in zip(stations, takes, writes):
         report.expect(f"At {station.name}")
         expect_intact("takes", taken)
-        for field, start, end in written:
-            overwritten = [label[0] for label in dict.fromkeys(sent_labels[start:end]) if label]
-            report.expect_row("writes", field, start, values[field], overwritten)
-            message[start:end], labels[start:end] = values[field], [(field, start)] * (end - start)
+        for block, start, end in written:
+            for field, low, high in spans(block, start, field_values):
+                overwritten = [label[0] for label in dict.fromkeys(sent_bits[low:high]) if label]
+                report.expect_row("writes", field, low, field_values[field], overwritten)
+            seen["spare bits over a command"] += any(sent_bits[high : 8 * end])
+            message[start:end], labels[start:end] = values[block], [(block, start)] * (end - start)
 
     report.expect("The controller gets back")
     assert report.dump(size) == message
@@ -210,15 +281,19 @@ def check(stations, values):
 
     excess = size - shortest_possible(stations, values)
     assert excess >= 0 and size == tightest_fit(takes, writes)
-    if repeats:
-        assert excess <= sum((n - 1) * len(values[field]) for field, n in repeats)
+    extra = sum((len(starts) - 1) * len(values[block]) for block, starts in copies.items())
+    if extra:
+        assert excess <= extra
     else:
         assert size <= sum(map(len, values.values()))
     return excess
 
 
 def check_with_spare_windows(stations, values):
-    roomy = [s._replace(max_windows=len(s.commands) + bool(s.readings)) for s in stations]
+    roomy = [
+        s._replace(max_windows=len(blocks_of(s.commands, values)) + bool(s.readings))
+        for s in stations
+    ]
     assert check(roomy, values) == 0
 
 
@@ -240,16 +315,25 @@ def check_refusal(rng, stations, values):
 
 
 rng = random.Random(1)
-for sizes in [TINY_SIZES] * 200 + [MIXED_SIZES] * 100:
+bit_plants = [NARROW_BITS] * 300 + [MIXED_BITS] * 100 + [["4", "4", "12", 1]] * 200
+for sizes in [TINY_SIZES] * 200 + [MIXED_SIZES] * 100 + bit_plants:
     plant = random_plant(rng, station_count=rng.randint(0, 12), max_fields=4, sizes=sizes)
     check(*plant)
     check_with_spare_windows(*plant)
     check_refusal(rng, *plant)
-assert len(seen) == 4 and min(seen.values()) >= 100, seen
+assert len(seen) == 8 and min(seen.values()) >= 100, seen
 
 check(*random_plant(rng, station_count=6, max_fields=3, sizes=[1, 65_535, 65_536, 200_000]))
 check(*random_plant(rng, station_count=100_000, max_fields=3, sizes=TINY_SIZES))
 check(*random_plant(rng, station_count=4, max_fields=50_000, sizes=TINY_SIZES))
+check(*random_plant(rng, station_count=20_000, max_fields=6, sizes=NARROW_BITS))
+
+# These packs never come to whole bytes, so each is a station's whole memory.
+points = {"g": "1", "b/r": "0"}
+points |= {f"{name}{i}": random_value(rng, "8") for name in ("g", "b/r") for i in range(50_000)}
+commands, readings = ([name for name in points if name[0] == first] for first in "gb")
+takers = [Station(name, 1, commands, []) for name in ("a1", "a2")]
+assert check(takers + [Station("b", 1, [], readings)], points) == 0
 
 # A logger takes every station's command through one window, which only one order allows.
 setpoints = {f"g{i}": rng.randbytes(2) for i in range(50_000)}
