@@ -1,6 +1,9 @@
 // Bits in bytes. Bit 0 is the first byte's lowest, and bit 8 is the next byte's.
 import ./rules { holds_bits, is_set }
 
+// No list has more items than a Size can count, so an Int can count the bits in a list of bytes.
+pub const max_list_size = 1 << 56
+
 // A bit field's value, with its lowest bit first.
 pub type Bits = List<Bool> where 1 <= it.size <= 32
 

@@ -1,8 +1,8 @@
 // A plant: its stations in the order that the message visits them, and their fields.
 import ./bits { Bits, to_bytes }
 import ./rules {
-  all_bits, holds_bits, all_exist, command_bytes, is_command_list, listed_commands, listed_readings,
-  listed_size, reading_bytes, size_of,
+  is_set, all_bits, holds_bits, all_exist, command_bytes, is_command_list, is_pack_of, members_of,
+  listed_commands, listed_readings, listed_size, reading_bytes, size_of,
 }
 
 pub data BitField { name: Text, bits: Bits }
@@ -27,13 +27,32 @@ pub fn Field.of_bytes(take name: Text, take value: List<u8>) -> Field {
 
 pub fn Field.of_bits(take name: Text, take bit_fields: List<BitField>) -> Field {
   proved require bit_fields.size >= 1
+  claim result.name == old name and result.bit_fields == old bit_fields
 
   Field { name, value: to_bytes(bit_fields.flat_map(field => field.bits)), bit_fields }
 }
 
 pub fn Field.is_pack(self) -> Bool { not @bit_fields.is_empty() }
 
-pub fn Field.bit_count(self) -> Size { @bit_fields.sum(field => field.bits.size) }
+pub fn Field.bit_count(self) -> Int {
+  claim result == all_bits(@bit_fields).size and 0 <= result <= 8 * @value.size
+  claim (result > 0) == (@bit_fields.size > 0)
+
+  @bit_fields.sum(field => field.bits.size)
+}
+
+// A bit field's bits are in its pack's bytes, right after those of the fields before it.
+pub proof fn bits_in_pack(pack: Field, at: Int) {
+  require 0 <= at < pack.bit_fields.size
+
+  spec start = all_bits(pack.bit_fields[..at]).size
+  spec bits = pack.bit_fields[at].bits
+  claim start + bits.size <= 8 * pack.value.size
+  claim every i, bit in bits { is_set(pack.value, start + i) == bit }
+
+  prove all_bits(pack.bit_fields)
+    == all_bits(pack.bit_fields[..at]) + bits + all_bits(pack.bit_fields[at + 1..])
+}
 
 // A position in a plant's list of commands.
 pub type CommandId = Size
@@ -63,6 +82,7 @@ pub type Plant {
 }
   // A station only lists commands that exist, and none of them twice.
   claim every station in @stations { is_command_list(station.commands, @commands.size) }
+  claim every id, members in @packs { is_pack_of(@commands, id, members) }
   claim @size_without_reuse == listed_size(@commands, @stations)
 
 // Returns none if the fields add up to more than an Int can hold.
@@ -72,9 +92,12 @@ pub fn Plant.of(
   take packs: Map<CommandId, List<CommandId>> = Map(),
 ) -> Plant? {
   proved require every station in stations { is_command_list(station.commands, commands.size) }
+  proved require every id, members in packs { is_pack_of(commands, id, members) }
   claim (result is none) == (listed_size(commands, stations) > Int.max_value())
   claim if result is some(plant) {
-    plant.commands == old commands and plant.stations == old stations and plant.packs == old packs
+    plant.commands == old commands
+      and plant.stations == old stations
+      and identical(plant.packs, old packs)
   }
 
   var size = 0
@@ -87,7 +110,11 @@ pub fn Plant.of(
 }
 
 // The declared commands that are sent when this one is.
-pub fn Plant.members(self, id: CommandId) -> List<CommandId> { @packs.get(id) else [id] }
+pub fn Plant.members(self, id: CommandId) -> List<CommandId> {
+  claim result == members_of(@packs, id)
+
+  @packs.get(id) else [id]
+}
 
 pub fn total_size(fields: [Field]) -> Int {
   proved require reading_bytes(fields).size <= Int.max_value()

@@ -23,7 +23,16 @@ pub fn summary(plant: Plant, layout: Layout) -> Text {
   for at, id in layout.commands {
     invariant every i, times in times_sent { times == copies_sent(plant, layout.commands[..at], i) }
 
-    for member in plant.members(id) { times_sent[member] += 1 }
+    members = plant.members(id)
+    for done, member in members {
+      invariant times_sent.size == plant.commands.size and every i, times in times_sent {
+        times
+          == copies_sent(plant, layout.commands[..at], i)
+            + Int(any other in members[..done] { other == i })
+      }
+
+      times_sent[member] += 1
+    }
   }
 
   for id, times in times_sent {

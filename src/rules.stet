@@ -30,9 +30,58 @@ pub spec fn holds_bits(bytes: [u8], bits: [Bool]) -> Bool {
     and every at in 0..8 * bytes.size { is_set(bytes, at) == (at < bits.size and bits[at]) }
 }
 
+// The bits since the last byte field, which has a count of 0 here.
+pub spec fn trailing_bits(bit_counts: [Int]) -> Int {
+  claim result >= 0
+
+  last = bit_counts.last() else return 0
+  if last <= 0 { 0 } else { trailing_bits(bit_counts[..bit_counts.size - 1]) + last }
+}
+
+// Whether this is a byte field, or the last field of a pack.
+pub spec fn ends_after(bit_counts: [Int], at: Int) -> Bool {
+  not 0 <= at < bit_counts.size - 1
+    or bit_counts[at] == 0
+    or bit_counts[at + 1] == 0
+    or trailing_bits(bit_counts[..at + 1]) % 8 == 0
+}
+
 // The declared commands that an id stands for: a pack's members, or else just that command.
 pub spec fn members_of(packs: Map<CommandId, List<CommandId>>, id: CommandId) -> [CommandId] {
   if packs.get(id) is some(members) { members } else { [id] }
+}
+
+pub spec fn all_members(packs: Map<CommandId, List<CommandId>>, ids: [CommandId]) -> [CommandId] {
+  ids.flat_map(id => members_of(packs, id))
+}
+
+pub spec fn bit_fields_of(commands: [Field], id: CommandId) -> [BitField] {
+  if id < commands.size { commands[id].bit_fields } else { [] }
+}
+
+// Whether the members are bit commands, and the command with this id has just their bit fields.
+pub spec fn is_pack_of(commands: [Field], id: CommandId, members: [CommandId]) -> Bool {
+  id < commands.size
+    and members.size >= 1
+    and is_command_list(members, commands.size)
+    and (every member in members { bit_fields_of(commands, member).size > 0 })
+    and commands[id].bit_fields == members.flat_map(member => bit_fields_of(commands, member))
+}
+
+// What a line of the plant's file declares.
+pub spec type Declared = bytes(Field) | bits(BitField)
+
+pub spec fn as_declared(bit_fields: [BitField]) -> [Declared] {
+  bit_fields.map(field => Declared.bits(field))
+}
+
+// The fields, with each pack's bit fields in its place.
+pub spec fn unpacked(fields: [Field]) -> [Declared] {
+  fields.flat_map(field => if field.bit_fields.size == 0 {
+    [Declared.bytes(field)]
+  } else {
+    as_declared(field.bit_fields)
+  })
 }
 
 pub spec fn size_of(commands: [Field], id: Int) -> Int {

@@ -2,26 +2,23 @@
 part proofs/trace
 
 import codec
-import ./bits { bit_at }
+import ./bits { bit_at, max_list_size }
 import ./layout { Layout, WindowTable }
 import ./pass { Pass }
-import ./plant { BitField, CommandId, Field, Plant }
+import ./plant { CommandId, Field, Plant, bits_in_pack }
 import ./printed {
   reading_offset, shows_bit_field, shows_commands, shows_field, shows_readings, shows_rows,
 }
 import ./proofs/slots { bytes_of_run }
 import ./report { indented_table }
 import ./rules {
-  all_bits, all_exist, are_apart, carries, command_bytes, covers_whole_slots, fits, has_room,
-  is_safe, selects_all, slot_at, slot_start, slots_taken, slots_under,
+  is_set, all_bits, all_exist, are_apart, carries, command_bytes, covers_whole_slots, fits,
+  has_room, is_safe, selects_all, slot_at, slot_start, slots_taken, slots_under,
 }
 import ./window { Window }
 
 const dump_row_size = 20   // A round number, since the offsets are decimal.
 const max_shown_size = 16  // A longer value is cut short in a table, but is whole in the dumps.
-
-// No list is longer, so every bit of a message that's in memory has an address that fits an Int.
-const max_message_size = 1 << 56
 
 // A field, and where it lies in the message.
 data Placed { field: read Field, bytes: Window }
@@ -71,7 +68,9 @@ fn append_rows(edit table: List<List<Text>>, take more: List<Rows>) {
 fn taken_rows(plant: Plant, layout: Layout, received: [u8], sent: [Placed], at: Int) -> List<Rows> {
   proved require is_safe(plant, layout), selects_all(plant, layout), 0 <= at < plant.stations.size
   proved require received == command_bytes(plant, plant.stations[at].commands)
-  proved require is_sent(sent, plant, layout.commands), is_in_order(sent)
+  proved require is_sent(sent, plant, layout.commands),
+    is_in_order(sent),
+    layout.size <= max_list_size
   claim shows_commands(result, plant, layout, at)
 
   spec wanted = plant.stations[at].commands
@@ -97,7 +96,7 @@ fn taken_rows(plant: Plant, layout: Layout, received: [u8], sent: [Placed], at: 
 }
 
 fn written_rows(readings: [Field], table: WindowTable, sent: [Span]) -> List<Rows> {
-  proved require has_room(table, readings, max_message_size)
+  proved require has_room(table, readings, max_list_size)
   claim shows_readings(result, "writes", readings, table)
 
   var rows = List<Rows>()
@@ -194,7 +193,9 @@ fn overlapping(sent: [Placed], bytes: Window) -> [Placed] {
 
 // A pack's spare bits are in no span.
 fn spans_of(placed: Placed) -> List<Span> {
-  proved require fits(placed.bytes, max_message_size), placed.bytes.size == placed.field.value.size
+  proved require fits(placed.bytes, max_list_size), placed.bytes.size == placed.field.value.size
+  claim result.size == max(placed.field.bit_fields.size, 1)
+  claim every i in 0..placed.field.bit_fields.size { is_span_of(result[i], placed, i) }
 
   Placed { field, bytes } = placed
   var start = 8 * bytes.offset
@@ -203,7 +204,11 @@ fn spans_of(placed: Placed) -> List<Span> {
   }
 
   var spans = List<Span>()
-  for bit_field in field.bit_fields {
+  for at, bit_field in field.bit_fields {
+    invariant start == 8 * bytes.offset + all_bits(field.bit_fields[..at]).size
+    invariant spans.size == at and every i, span in spans { is_span_of(span, placed, i) }
+
+    proof bits_in_pack(field, at)
     end = start + bit_field.bits.size
     spans.push(Span { name: bit_field.name, start, end })
     start = end
@@ -223,7 +228,7 @@ fn reuse_note(sent: [Span], reading: Span) -> List<Text> {
 // The rows show `value`, which is what the pass found in the field's bytes.
 fn field_rows(action: Str, placed: Placed, value: [u8]) -> Rows {
   proved require value == placed.field.value,
-    fits(placed.bytes, max_message_size),
+    fits(placed.bytes, max_list_size),
     placed.bytes.size == value.size
   claim shows_rows(result, action, placed.field, placed.bytes.offset)
 
@@ -231,14 +236,26 @@ fn field_rows(action: Str, placed: Placed, value: [u8]) -> Rows {
   if not field.is_pack() { return [byte_row(action, field.name, bytes.offset, value)] }
 
   base = 8 * bytes.offset
-  spans_of(placed).map(span => {
+  var rows = List<List<Text>>()
+  for at, span in spans_of(placed) {
+    invariant rows.size == at and every i, row in rows {
+      shows_bit_field(row, action, field.bit_fields[i], base + all_bits(field.bit_fields[..i]).size)
+    }
+
+    proof bits_in_pack(field, at)
     digits = binary(value, span.start - base, span.end - base)
-    [action, span.name, "at {span.start / 8}.{span.start % 8}", digits]
-  })
+    rows.push([action, span.name, "at {span.start / 8}.{span.start % 8}", digits])
+  }
+
+  rows
 }
 
 fn binary(bytes: [u8], start: Int, end: Int) -> Text {
   proved require 0 <= start <= end <= 8 * bytes.size
+  claim result.size == end - start
+  claim every i, digit in result.bytes {
+    digit == if is_set(bytes, end - 1 - i) { '1' } else { '0' }
+  }
 
   var digits = ""
   for at in reverse start..end {
