@@ -30,6 +30,19 @@ pub spec fn holds_bits(bytes: [u8], bits: [Bool]) -> Bool {
     and every at in 0..8 * bytes.size { is_set(bytes, at) == (at < bits.size and bits[at]) }
 }
 
+// Whether each bit of each of the pack's fields is at its address, and the spare bits are zeros.
+pub spec fn has_pack_at(bytes: [u8], offset: Int, pack: Field) -> Bool {
+  fields = pack.bit_fields
+  (every i, field in fields {
+    every k, bit in field.bits {
+      is_set(bytes, 8 * offset + all_bits(fields[..i]).size + k) == bit
+    }
+  })
+    and every spare in all_bits(fields).size..8 * pack.value.size {
+      not is_set(bytes, 8 * offset + spare)
+    }
+}
+
 // The bits since the last byte field, which has a count of 0 here.
 pub spec fn trailing_bits(bit_counts: [Int]) -> Int {
   claim result >= 0

@@ -86,3 +86,21 @@ proof fn starts_with_every_command(plant: Plant, layout: Layout, sent: [u8]) {
     )
   }
 }
+
+proof fn bytes_have_pack(bytes: [u8], offset: Int, pack: Field) {
+  require pack.is_pack(), 0 <= offset, offset + pack.value.size <= bytes.size
+  require bytes[offset..offset + pack.value.size] == pack.value
+  claim has_pack_at(bytes, offset, pack)
+
+  prove every at in 0..8 * pack.value.size {
+    is_set(bytes, 8 * offset + at) == is_set(pack.value, at)
+  }
+
+  prove every i, field in pack.bit_fields {
+    every k, bit in field.bits {
+      is_set(bytes, 8 * offset + all_bits(pack.bit_fields[..i]).size + k) == bit
+    }
+  } by {
+    bits_in_pack(pack, i)
+  }
+}
