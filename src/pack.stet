@@ -44,12 +44,6 @@ pub fn packed_plant(take commands: List<Field>, take stations: List<Station>) ->
 
   var packer = Packer { commands }
   for at, edit station in stations {
-    invariant (old commands).is_prefix_of(packer.commands) and stations.size == (old stations).size
-    invariant every id: CommandId {
-      id >= (old commands).size or members_of(packer.packs, id) == [id]
-    }
-
-    invariant every i in at..stations.size { stations[i] == (old stations)[i] }
     invariant every i in 0..at {
       is_command_list(stations[i].commands, packer.commands.size)
         and keeps_fields(packer.packs, (old stations)[i], stations[i])
@@ -132,7 +126,6 @@ fn Packer.id_of(edit self, members: [CommandId]) -> CommandId {
   id = @commands.size
   spec earlier = @commands
   @commands.push(Field.of_bits("", members.flat_map(member => @commands[member].bit_fields)))
-  prove is_pack_of(@commands, id, members)
   prove every other, held in @packs { is_pack_of(@commands, other, held) } by {
     pack_stays(earlier, @commands, other, held)
   }

@@ -5,7 +5,6 @@ part proofs/pass
 import ./layout { Layout }
 import ./plant { CommandId, Field, Plant, bits_in_pack }
 import ./printed { reading_offset }
-import ./proofs/slots { bytes_of_run }
 import ./rules {
   all_bits, has_pack_at, is_set, all_exist, are_apart, carries, command_bytes, covered, delivers,
   fits, is_safe, reading_bytes,
@@ -73,7 +72,6 @@ pub proof fn command_bits_arrive(plant: Plant, ids: [CommandId], at: Int) {
     plant.commands[ids[at]],
   )
 
-  bytes_of_run(plant, ids, at, at + 1)
   bytes_have_pack(
     command_bytes(plant, ids),
     command_bytes(plant, ids[..at]).size,
@@ -93,8 +91,6 @@ pub proof fn reading_bits_return(pass: Pass, plant: Plant, layout: Layout, visit
   spec offset = reading_offset(readings, layout.tables[visited], at)
   claim has_pack_at(pass.message, offset, readings[at])
 
-  prove reading_bytes(readings)
-    == reading_bytes(readings[..at]) + readings[at].value + reading_bytes(readings[at + 1..])
   bytes_have_pack(pass.message, offset, readings[at])
 }
 

@@ -49,9 +49,6 @@ pub proof fn bits_in_pack(pack: Field, at: Int) {
   spec bits = pack.bit_fields[at].bits
   claim start + bits.size <= 8 * pack.value.size
   claim every i, bit in bits { is_set(pack.value, start + i) == bit }
-
-  prove all_bits(pack.bit_fields)
-    == all_bits(pack.bit_fields[..at]) + bits + all_bits(pack.bit_fields[at + 1..])
 }
 
 // A position in a plant's list of commands.

@@ -134,6 +134,8 @@ fn sent_commands(plant: Plant, layout: Layout) -> List<Placed> {
   var sent = List<Placed>(), offset = 0
   for at, id in layout.commands {
     invariant offset == slot_start(plant, layout.commands, at)
+
+    // The commands so far have their slots' bytes, one after another.
     invariant is_sent(sent, plant, layout.commands[..at]) and is_in_order(sent)
     invariant every command in sent { command.bytes.offset + command.bytes.size <= offset }
 
@@ -206,9 +208,7 @@ fn spans_of(placed: Placed) -> List<Span> {
   var spans = List<Span>()
   for at, bit_field in field.bit_fields {
     invariant start == 8 * bytes.offset + all_bits(field.bit_fields[..at]).size
-    invariant spans.size == at and every i, span in spans { is_span_of(span, placed, i) }
 
-    proof bits_in_pack(field, at)
     end = start + bit_field.bits.size
     spans.push(Span { name: bit_field.name, start, end })
     start = end

@@ -96,6 +96,7 @@ proof fn bytes_have_pack(bytes: [u8], offset: Int, pack: Field) {
     is_set(bytes, 8 * offset + at) == is_set(pack.value, at)
   }
 
+  // The pack's own bytes have each field's bits in place.
   prove every i, field in pack.bit_fields {
     every k, bit in field.bits {
       is_set(bytes, 8 * offset + all_bits(pack.bit_fields[..i]).size + k) == bit
