@@ -1,8 +1,8 @@
 // A plant: its stations in the order that the message visits them, and their fields.
 import ./bits { Bits, to_bytes }
 import ./rules {
-  is_set, all_bits, holds_bits, all_exist, command_bytes, is_command_list, is_pack_of, members_of,
-  listed_commands, listed_readings, listed_size, reading_bytes, size_of,
+  all_bits, all_exist, command_bytes, holds_bits, is_command_list, is_pack_of, is_set,
+  listed_commands, listed_readings, listed_size, members_of, reading_bytes, size_of,
 }
 
 pub data BitField { name: Text, bits: Bits }

@@ -3,7 +3,7 @@ import codec
 import ./layout { Layout, WindowTable }
 import ./plant { BitField, CommandId, Field, Plant, Station }
 import ./rules {
-  members_of, all_bits, listed_commands, listed_readings, reading_bytes, slot_start, slots_taken,
+  all_bits, listed_commands, listed_readings, members_of, reading_bytes, slot_start, slots_taken,
   windows_used,
 }
 import ./trace { Rows }

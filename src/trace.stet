@@ -12,8 +12,8 @@ import ./printed {
 import ./proofs/slots { bytes_of_run }
 import ./report { indented_table }
 import ./rules {
-  is_set, all_bits, all_exist, are_apart, carries, command_bytes, covers_whole_slots, fits,
-  has_room, is_safe, selects_all, slot_at, slot_start, slots_taken, slots_under,
+  all_bits, all_exist, are_apart, carries, command_bytes, covers_whole_slots, fits, has_room,
+  is_safe, is_set, selects_all, slot_at, slot_start, slots_taken, slots_under,
 }
 import ./window { Window }
 
