@@ -54,7 +54,7 @@ Rules 4 and 6 count packs in place of bit fields.
   with a copy of each shared bit field in it.
 - A bit field that's in the message more than once, for whatever cause, gets a "sent N times" line
   with no reason. These lines and the byte commands' go together, in the order declared.
-- Every bit field has its own rows, with its lowest bit's address as `at BYTE.BIT` and its value in N
-  binary digits. A `takes` row gives the copy that the station's windows reach.
+- Every bit field has its own rows, with its lowest bit's address as `at BYTE.BIT` and its value in
+  N binary digits. A `takes` row gives the copy that the station's windows reach.
 - An "over" note names the commands with a bit that the reading's own bits replace, by rising
   address. Spare bits count on neither side. A command is named once for each copy that's replaced.

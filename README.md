@@ -63,19 +63,56 @@ memory, or from there in its reading memory. A station needs one window for its 
 its readings. It uses any others to reach shared commands. If it has too few for that, the commands
 are put in another order, or else one is sent again and the summary says so.
 
-"With no reuse" is the length if every station had bytes of its own for each field that it lists.
-NOTES.md explains that choice, and src/layout.stet has a picture of the layout.
+"With no reuse" adds up every station's two memories, so it counts a shared command for each station
+that takes it. src/layout.stet has a picture of the layout.
+
+### Bit fields
+
+Wherever a size goes, `N bit` or `N bits` makes a bit field of 1 to 32 bits. Its value is exactly N
+binary digits, highest first, and one that's left out is all ones.
+
+    station feeder windows 1
+      command run 1 bit = 1
+      command mode 3 bits = 101
+
+    station bin windows 1
+      reading level 2 bits = 10
+
+A bit field starts at the next free bit of the station's command memory or reading memory, low bits
+first, and a byte field at the next whole byte. The trace gives its lowest bit as `BYTE.BIT`:
+
+    The controller sends
+      0: 0b
+    At feeder
+      takes  feeder/run   at 0.0  1
+      takes  feeder/mode  at 0.1  101
+    At bin
+      writes  bin/level  at 0.0  10  over feeder/run, feeder/mode
+
+Neighboring bit fields make a pack. It ends as soon as it comes to whole bytes, or else before a
+byte field or at the list's end, with zeros in its spare bits. A pack is placed like a byte field.
+Stations share one if it has the same shared commands in the same order, and nothing else. Any other
+pack has its own copy of a shared bit field, and the summary counts the copies. NOTES.md has the
+rules in full.
 
 ## What's proved
 
 These hold for every plant that has been read, in any run that doesn't run out of memory. The terms
-that the claims use are in src/rules.stet and src/printed.stet.
+that the claims use are in src/rules.stet and src/printed.stet. Under "The layout" and "The
+message's length", a pack counts as one command or reading.
 
 **The program**
 - It never panics, whatever the input. Reading, planning and each step of the simulated pass always
   end.
 - The plant that's read lists only commands that exist, no station lists one twice, and no field is
   empty. That it's the plant which the file describes is only tested.
+
+**Bit fields**
+- Packing leaves each station with the fields that it declared, in order. A pack has the fewest
+  bytes that hold its fields' bits, one after another.
+- Each bit of a pack of commands reaches its station's memory as it was sent. Each bit of a pack of
+  readings is at its address in the message that returns. The spare bits of both are zeros, so no
+  old command bit comes back in them.
 
 **The layout**
 - A station's windows cover its own commands, in order, and never another that has the same value.
@@ -101,26 +138,30 @@ that the claims use are in src/rules.stet and src/printed.stet.
 - The summary and the tables that are printed are those of the layout that was planned. Nothing is
   printed to standard output for a plant that's refused.
 - The summary is right to the byte: the length, the figure with no reuse, and the "sent N times"
-  lines. So is each "uses N of M" heading.
+  lines, which count a bit field in every pack that holds it. So is each "uses N of M" heading.
 - A window table has a row for each of the station's windows, in order, with its offset, size and
   local offset. This proof stops at the cells, before they're lined up in columns.
 - A station's `takes`, `writes` and `reads` rows have each field's name and value, and the offset
-  that its windows map it to. This proof stops at the rows, before they're put together as a trace.
+  that its windows map it to. Each bit field has its own row, with its lowest bit's address and its
+  binary digits. This proof stops at the rows, before they're put together as a trace.
 
 ## What's only tested
 
 test/replay.py checks every line of the built program's output, on random plants with up to 100,000
-stations and fields of up to 200,000 bytes, and on plants that must be refused.
+stations, fields of up to 200,000 bytes and packs of up to 50,000 bit fields, and on plants that
+must be refused.
 
 - That the file is read as it's meant, that a file with no mistake reaches the planner, the wording
   of errors, and the exit codes.
+- That packs are cut where the rule says, that stations with the same pack share it, and that a
+  plant with no bit fields is mapped and printed as it was before there were any.
 - Lining up the columns, putting the trace together, its two dumps and its "over" notes.
 - Sharing when any station is short of windows. A heuristic then chooses the layout, and may miss
   the shortest.
-- That the message is no longer than every field counted once, if the windows can reach the commands
-  in the order that the file declares them. If each station has one window for all its commands, or
-  one for each, any order that they can reach will do.
+- That the message is no longer than every field or pack counted once, if the windows can reach the
+  commands in the order that the file declares them. If each station has one window for all its
+  commands, or one for each, any order that they can reach will do.
 
-A plant of 100,000 stations and 1.2 million fields takes a second or two and under 400 MB. The
-simulated pass holds real bytes, so a large field takes about three times its size in memory,
-however many stations take it, or more if it's sent again.
+A plant of 100,000 stations and 1.2 million fields takes a second or two and under 400 MB, or about
+600 MB if they're all wide bit fields. The simulated pass holds real bytes, so a large field takes
+about three times its size in memory, however many stations take it, or more if it's sent again.

@@ -5,8 +5,8 @@ This plays the stations from the printed tables, on the bytes of the first dump,
 with the second. Each byte also has a label that says whose it is, so that a wrong one can't pass by
 having the right value.
 
-A byte field's value is bytes here, and a bit field's is a string of binary digits. A block is a tuple
-of the fields that are placed together: one byte field, or a pack.
+A byte field's value is bytes here, and a bit field's is a string of binary digits. A block is a
+tuple of the fields that are placed together: one byte field, or a pack.
 """
 import os
 import random
@@ -229,8 +229,8 @@ def check(stations, field_values):
         takes.append(place(station.commands, commands, values))
         writes.append(place(station.readings, readings, values))
 
-    # A byte's label is its block, and where that copy of the block starts. A bit's is its field, and
-    # where that copy of the field starts.
+    # A byte's label is its block, and where that copy of the block starts. A bit's is its field,
+    # and where that copy of the field starts.
     sent_labels, sent_bits = [None] * size, [None] * (8 * size)
     copies, field_copies = defaultdict(set), defaultdict(set)
     for placed in takes:
