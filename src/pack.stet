@@ -93,6 +93,8 @@ fn Packer.pack_commands(edit self, listed: [CommandId]) -> List<CommandId> {
   claim @extends(old self)
   claim is_command_list(result, @commands.size) and all_members(@packs, result) == listed
 
+  if not listed.any(id => @commands[id].is_pack()) { return listed }
+
   var packed = List<CommandId>(), start = 0
   ends = find_ends(listed.map(id => @commands[id].bit_count()))
   for at, is_end in ends {
@@ -137,6 +139,8 @@ fn Packer.id_of(edit self, members: [CommandId]) -> CommandId {
 
 fn pack_readings(take readings: List<Field>) -> List<Field> {
   claim unpacked(result) == unpacked(old readings)
+
+  if not readings.any(reading => reading.is_pack()) { return readings }
 
   ends = find_ends(readings.map(reading => reading.bit_count()))
   var packed = List<Field>(), waiting = List<BitField>()

@@ -220,7 +220,7 @@ fn spans_of(placed: Placed) -> List<Span> {
 // The last cell of a reading's row, if it reuses any commands' bits. `sent` is in order.
 fn reuse_note(sent: [Span], reading: Span) -> List<Text> {
   rest = sent[sent.partition_point(command => command.end <= reading.start)..]
-  overwritten = rest[..rest.partition_point(command => command.start < reading.end)]
+  overwritten = rest[..rest.find_where(command => command.start >= reading.end) else rest.size]
   if overwritten.is_empty() { return [] }
   ["over {overwritten.map(command => command.name).join(", ")}"]
 }
