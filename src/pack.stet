@@ -44,6 +44,7 @@ pub fn packed_plant(take commands: List<Field>, take stations: List<Station>) ->
 
   var packer = Packer { commands }
   for at, edit station in stations {
+    // A later station's packs don't disturb the stations that are done.
     invariant every i in 0..at {
       is_command_list(stations[i].commands, packer.commands.size)
         and keeps_fields(packer.packs, (old stations)[i], stations[i])
@@ -72,6 +73,7 @@ fn find_ends(bit_counts: [Int]) -> List<Bool> {
 
   var ends = List<Bool>(), next_bit = 0
   for at, count in bit_counts {
+    // The answers so far follow the rule, and `next_bit` is where this field starts in its byte.
     invariant ends.size == at and every i, is_end in ends { is_end == ends_after(bit_counts, i) }
     invariant next_bit
       == if at == bit_counts.size or bit_counts[at] == 0 {

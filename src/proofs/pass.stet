@@ -92,11 +92,12 @@ proof fn bytes_have_pack(bytes: [u8], offset: Int, pack: Field) {
   require bytes[offset..offset + pack.value.size] == pack.value
   claim has_pack_at(bytes, offset, pack)
 
+  // Each bit at the offset is the same bit of the pack's own bytes.
   prove every at in 0..8 * pack.value.size {
     is_set(bytes, 8 * offset + at) == is_set(pack.value, at)
   }
 
-  // The pack's own bytes have each field's bits in place.
+  // And those have each field's bits in place.
   prove every i, field in pack.bit_fields {
     every k, bit in field.bits {
       is_set(bytes, 8 * offset + all_bits(pack.bit_fields[..i]).size + k) == bit
