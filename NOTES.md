@@ -1,9 +1,10 @@
 # Notes
 
 ## Open questions
-- **Where does a pack come in the order that the file declares its commands?** The planner tries
-  that order when windows are short, and a pack's fields needn't be declared together. A pack is
-  taken to come where the last of them is declared.
+- **How many rows does the address list give a command that's sent more than once?** The ticket
+  says that each command gets "a row", but also that the controller fills the message by the list
+  alone. With one row, a station that reads another copy would never get the command, against rule
+  1. So each copy has a row, under the same name, and the controller has to fill them all.
 
 ## Rules that must always hold
 1. Every station receives exactly its own commands, bit for bit as the controller sent them. No
@@ -17,6 +18,9 @@
 6. If every station has ample windows, as README.md defines them, no command is sent twice.
 7. The printed tables and offsets are those of the layout that keeps these rules.
 8. A plant with no bit fields is mapped and printed exactly as it was before there were any.
+9. The address list's addresses are those of the layout that the report shows for the same plant.
+   A controller that goes by the list alone keeps rules 1 and 2.
+10. Without `--addresses`, every plant is mapped and printed exactly as it was before that option.
 
 Rules 4 and 6 count packs in place of bit fields.
 
@@ -52,9 +56,21 @@ Rules 4 and 6 count packs in place of bit fields.
 - A pack is placed just as a byte field of its size would be. Stations share a pack if it holds the
   same shared commands, in the same order, and nothing else. Any other pack is its station's own,
   with a copy of each shared bit field in it.
+- In the order that the file declares its commands, which the planner tries when windows are short,
+  a pack comes where its last field is declared.
 - A bit field that's in the message more than once, for whatever cause, gets a "sent N times" line
   with no reason. These lines and the byte commands' go together, in the order declared.
 - Every bit field has its own rows, with its lowest bit's address as `at BYTE.BIT` and its value in
   N binary digits. A `takes` row gives the copy that the station's windows reach.
 - An "over" note names the commands with a bit that the reading's own bits replace, by rising
   address. Spare bits count on neither side. A command is named once for each copy that's replaced.
+
+### The address list
+- `--addresses`, before or after any file name, prints the list in place of the whole report. A
+  plant that's refused gets no heading, and the exit codes are the same.
+- The heading `kind,name,byte,bit,bits` always comes first, then the commands, then the readings,
+  each by rising address. Packs, spare bits and unused bytes get no row. Lines end with LF.
+- A name is as in the trace. It's quoted, with its own double quotes doubled, only if it has a comma
+  or a double quote. One that starts with `=` or a byte-order mark is left as it is.
+- `byte` and `bit` are the address of the field's lowest bit, and `bits` is its size, in plain
+  decimal. A byte field has its first byte, bit 0, and 8 bits for each byte.
