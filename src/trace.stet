@@ -5,6 +5,7 @@ import codec
 import ./bits { bit_at, max_list_size }
 import ./layout { Layout, WindowTable }
 import ./pass { Pass }
+import ./placed { Placed, is_in_order, is_sent, readings_in, sent_commands }
 import ./plant { CommandId, Field, Plant, bits_in_pack }
 import ./printed {
   reading_offset, shows_bit_field, shows_commands, shows_field, shows_readings, shows_rows,
@@ -19,9 +20,6 @@ import ./window { Window }
 
 const dump_row_size = 20   // A round number, since the offsets are decimal.
 const max_shown_size = 16  // A longer value is cut short in a table, but is whole in the dumps.
-
-// A field, and where it lies in the message.
-data Placed { field: read Field, bytes: Window }
 
 // A byte field or a bit field, and where it starts and ends in the message, counted in bits.
 data Span { name: Str, start: Int, end: Int }
@@ -125,28 +123,6 @@ fn returned_rows(readings: [Field], table: WindowTable, message: [u8]) -> List<R
   rows
 }
 
-// The commands that leave the controller, in order of their offsets.
-fn sent_commands(plant: Plant, layout: Layout) -> List<Placed> {
-  proved require all_exist(layout.commands, plant.commands.size),
-    command_bytes(plant, layout.commands).size <= layout.size
-  claim is_sent(result, plant, layout.commands) and is_in_order(result)
-
-  var sent = List<Placed>(), offset = 0
-  for at, id in layout.commands {
-    invariant offset == slot_start(plant, layout.commands, at)
-
-    // The commands so far have their slots' bytes, one after another.
-    invariant is_sent(sent, plant, layout.commands[..at]) and is_in_order(sent)
-    invariant every command in sent { command.bytes.offset + command.bytes.size <= offset }
-
-    command = plant.commands[id]
-    sent.push(Placed { field: command, bytes: Window { offset, size: command.value.size } })
-    offset += command.value.size
-  }
-
-  sent
-}
-
 fn commands_in(plant: Plant, layout: Layout, sent: [Placed], windows: [Window]) -> List<Placed> {
   proved require is_sent(sent, plant, layout.commands),
     is_in_order(sent),
@@ -161,26 +137,6 @@ fn commands_in(plant: Plant, layout: Layout, sent: [Placed], windows: [Window]) 
   }
 
   commands
-}
-
-fn readings_in(readings: [Field], table: WindowTable) -> List<Placed> {
-  proved require has_room(table, readings, Int.max_value())
-  claim result.size == readings.size and every i, reading in result {
-    reading.field == readings[i]
-      and reading.bytes.offset == reading_offset(readings, table, i)
-      and reading.bytes.size == readings[i].value.size
-      and fits(reading.bytes, Int.max_value())
-  }
-
-  var offset = (table.readings else return []).offset, placed = List<Placed>()
-  for at, reading in readings {
-    invariant offset == reading_offset(readings, table, at)
-
-    placed.push(Placed { field: reading, bytes: Window { offset, size: reading.value.size } })
-    offset += reading.value.size
-  }
-
-  placed
 }
 
 fn overlapping(sent: [Placed], bytes: Window) -> [Placed] {

@@ -1,25 +1,5 @@
 part of trace
 
-// Whether these are the commands in `ids`, each with the bytes of its slot.
-spec fn is_sent(sent: [Placed], plant: Plant, ids: [CommandId]) -> Bool {
-  sent.size == ids.size and every slot, id in ids {
-    id < plant.commands.size
-      and sent[slot].field == plant.commands[id]
-      and sent[slot].bytes.offset == slot_start(plant, ids, slot)
-      and sent[slot].bytes.size == plant.commands[id].value.size
-  }
-}
-
-// This is what a binary search of the fields needs.
-spec fn is_in_order(fields: [Placed]) -> Bool {
-  (every field in fields { field.bytes.size > 0 and fits(field.bytes, Int.max_value()) })
-    and every j in 0..fields.size {
-      every i in 0..j {
-        fields[i].bytes.offset + fields[i].bytes.size <= fields[j].bytes.offset
-      }
-    }
-}
-
 spec fn are_slots(commands: [Placed], sent: [Placed], slots: [Int]) -> Bool {
   commands.size == slots.size
     and every i, slot in slots { 0 <= slot < sent.size and commands[i] == sent[slot] }
