@@ -1,4 +1,4 @@
-// plant-image [FILE]
+// plant-image [--addresses] [FILE]
 //
 // Reads a plant's stations and fields, and maps them into one circulating message.
 must not panic
@@ -6,6 +6,7 @@ must not panic
 import cli
 import io
 import system
+import ./addresses { address_list }
 import ./layout { Layout, plan }
 import ./parse
 import ./plant { Plant }
@@ -14,7 +15,10 @@ import ./rules { is_safe, selects_all }
 import ./trace { write_trace }
 
 // Maps a plant's fields into one message. Reads standard input if there's no FILE.
-data Options { file: cli.FileOrDash? }
+data Options {
+  file: cli.FileOrDash?,
+  addresses: Bool,  // print the controller's address list, as CSV, in place of the report
+}
 
 Options is cli.Cli { file as "FILE" }
 
@@ -40,6 +44,13 @@ fn print_trace(plant: Plant, layout: Layout) fails io.Error {
   io.with_stdout(add => write_trace(plant, layout, add))
 }
 
+fn print_addresses(plant: Plant, layout: Layout) fails io.Error {
+  proved require is_safe(plant, layout), selects_all(plant, layout)
+  claim if succeeds { io.printed() == address_list(plant, layout) }
+
+  io.with_stdout(add => add(address_list(plant, layout)))
+}
+
 fn main() -> u8 {
   // What's printed is the layout that was planned for the plant that was read, so a plant that's
   // refused gets none.
@@ -52,11 +63,21 @@ fn main() -> u8 {
     last print_tables(plant: shown, layout: traced) returned _
   }
 
-  claim if result == 0 {
-    after plan(_) returned _ { print_trace returned _ }
+  claim before print_addresses(shown, listed) {
+    last plan(planned) returned laid_out and planned == shown and laid_out == listed
   }
 
-  claim never uses Stdout except [cli.read, cli.report, print_tables, print_trace]
+  // The option chooses between the list and the report, and a run that succeeds prints all of it.
+  claim before print_addresses(_, _) { last cli.read<Options> returned chosen and chosen.addresses }
+  claim before print_tables(_, _) {
+    last cli.read<Options> returned chosen and not chosen.addresses
+  }
+
+  claim if result == 0 {
+    after plan(_) returned _ { print_trace returned _ or print_addresses returned _ }
+  }
+
+  claim never uses Stdout except [cli.read, cli.report, print_addresses, print_tables, print_trace]
 
   options = cli.read<Options>("plant-image") catch e { return cli.report(e) }
   input = io.reader_or_stdin(options.file?.path()).read_all() catch e {
@@ -73,8 +94,12 @@ fn main() -> u8 {
   }
 
   {
-    print_tables(plant, layout)
-    print_trace(plant, layout)
+    if options.addresses {
+      print_addresses(plant, layout)
+    } else {
+      print_tables(plant, layout)
+      print_trace(plant, layout)
+    }
   } catch e {
     return report_error(3, "the output is incomplete: {e}")
   }

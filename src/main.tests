@@ -1,5 +1,5 @@
 // These tests run the real main on a simulated machine.
-import server/scenarios { CommandResult, run_command, start_command }
+import server/scenarios { CommandResult, run_command, start_command, write_file }
 
 const two_stations = """
   station crusher windows 2
@@ -438,5 +438,147 @@ test "a mistake in a bit field is reported with its line, and nothing is printed
       exit_code: 1,
       stderr: "plant-image: line 4: a value needs one binary digit for each bit of the field\n",
     }
+  })
+}
+
+// The option works with a file, on either side of its name, and with standard input.
+fn expect_addresses(plant: Str, list: Str) {
+  with_tool(() => {
+    write_file("plant", plant)
+    expected = CommandResult { stdout: list }
+    expect run_command(each("--addresses plant", "plant --addresses")) == expected
+    expect run_command(each("--addresses", "- --addresses"), input: plant) == expected
+  })
+}
+
+test "the address list has the commands and then the readings, by rising address" with scenarios {
+  plant = """
+    shared stop 1 = 00
+    station crusher windows 3
+      command speed 2 = 01f4
+      command stop
+      reading load 1
+    station belt windows 2
+      command stop
+      reading weight 2 = 0abc
+    """
+  expect_addresses(plant, """
+    kind,name,byte,bit,bits
+    command,stop,0,0,8
+    command,crusher/speed,1,0,16
+    reading,belt/weight,1,0,16
+    reading,crusher/load,3,0,8
+
+    """)
+}
+
+test "the address list has a row for each bit field, and none for a pack" with scenarios {
+  plant = """
+    station feeder windows 2
+      command run 1 bit
+      command mode 3 bits = 101
+      command rate 12 bits
+      command ramp 1
+      reading running 1 bit
+    station bin windows 1
+      reading high 1 bit
+      reading level 10 bits
+      reading temperature 2
+    """
+  expect_addresses(plant, """
+    kind,name,byte,bit,bits
+    command,feeder/run,0,0,1
+    command,feeder/mode,0,1,3
+    command,feeder/rate,0,4,12
+    command,feeder/ramp,2,0,8
+    reading,bin/high,0,0,1
+    reading,bin/level,0,1,10
+    reading,bin/temperature,2,0,16
+    reading,feeder/running,4,0,1
+
+    """)
+}
+
+test "a shared pack's fields are listed once, by their own names" with scenarios {
+  plant = """
+    shared stop 1 bit = 0
+    shared reset 1 bit
+    station pump windows 4
+      command stop
+      command reset
+      command speed 2
+      reading flow 2
+    station valve windows 4
+      command stop
+      command reset
+      reading open 1 bit
+      reading shut 1 bit
+    """
+  expect_addresses(plant, """
+    kind,name,byte,bit,bits
+    command,stop,0,0,1
+    command,reset,0,1,1
+    command,pump/speed,1,0,16
+    reading,valve/open,2,0,1
+    reading,valve/shut,2,1,1
+    reading,pump/flow,3,0,16
+
+    """)
+}
+
+test "a listed name is quoted if it has a comma or a double quote" with scenarios {
+  plant = """
+    station mill,east windows 2
+      command feed 1
+      reading 6"pipe 2
+    station Ölpumpe windows 1
+      reading a;b 1 bit
+    """
+  expect_addresses(plant, """
+    kind,name,byte,bit,bits
+    command,"mill,east/feed",0,0,8
+    reading,Ölpumpe/a;b,0,0,1
+    reading,"mill,east/6""pipe",1,0,16
+
+    """)
+}
+
+test "the address list's numbers have no separators" with scenarios {
+  plant = """
+    station scanner windows 2
+      command recipe 1500
+      command start 1 bit
+      reading profile 2000
+    station idle windows 0
+    """
+  expect_addresses(plant, """
+    kind,name,byte,bit,bits
+    command,scanner/recipe,0,0,12000
+    command,scanner/start,1500,0,1
+    reading,scanner/profile,1501,0,16000
+
+    """)
+}
+
+test "a plant with no fields gets just the list's heading" with scenarios {
+  expect_addresses("# Nothing is wired yet.\n", "kind,name,byte,bit,bits\n")
+}
+
+test "a plant that's refused gets no heading, and the same message and exit code" with scenarios {
+  mistaken = "station belt windows 2\n  command speed 2\n  reading weight 0\n"
+  short_of_windows = "station belt windows 1\n  command speed 2\n  reading weight 2\n"
+  with_tool(() => {
+    expect run_command("--addresses", input: mistaken) == CommandResult {
+      exit_code: 1,
+      stderr: "plant-image: line 3: a size is a number of bytes from 1 to 4294967295\n",
+    }
+
+    expect run_command("--addresses", input: short_of_windows) == CommandResult {
+      exit_code: 1,
+      stderr: "plant-image: station belt needs 2 windows, but supports 1\n",
+    }
+
+    expect run_command("--addresses x")
+      == CommandResult { exit_code: 2, stderr: "plant-image: \"x\": no such file or folder\n" }
   })
 }

@@ -22,9 +22,13 @@ expect_text() {
 printf 'station a windows 2\ncommand x 2\nreading y 1\n' > in
 expect_exit 0 "$PROGRAM" in
 expect_text out 'with no reuse'
+expect_exit 0 "$PROGRAM" --addresses in
+expect_text out 'command,a/x,0,0,16'
 
 if [ -w /dev/full ]; then
   expect_exit 3 sh -c '"$PROGRAM" in > /dev/full'
+  expect_text err 'the output is incomplete'
+  expect_exit 3 sh -c '"$PROGRAM" --addresses in > /dev/full'
   expect_text err 'the output is incomplete'
 fi
 
@@ -37,3 +41,4 @@ expect_text err 'no such file or folder'
 
 expect_exit 0 "$PROGRAM" --help
 expect_text out usage
+expect_text out --addresses
