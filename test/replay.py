@@ -3,11 +3,14 @@
 
 This plays the stations from the printed tables, on the bytes of the first dump, and expects to end
 with the second. Each byte also has a label that says whose it is, so that a wrong one can't pass by
-having the right value.
+having the right value. It then plays the controller from the address list alone, and expects to
+send the first dump and to find every reading in the second.
 
 A byte field's value is bytes here, and a bit field's is a string of binary digits. A block is a
 tuple of the fields that are placed together: one byte field, or a pack.
 """
+import csv
+import gc
 import os
 import random
 import subprocess
@@ -21,6 +24,8 @@ MIXED_SIZES = TINY_SIZES * 3 + [15, 16, 17, 19, 20, 21, 255, 256, 999, 1000]
 # A size in quotes is a number of bits. The narrow ones often add up to whole bytes.
 NARROW_BITS = [1, "1", "1", "2", "4", "4", "4", "6", "8"]
 MIXED_BITS = MIXED_SIZES + [str(count) for count in range(1, 33)]
+# The address list has to quote the names of some stations' fields.
+NAME_ENDINGS = ["", "", ",east", '"', ";a"]
 
 seen = Counter()  # How often each of the rarer cases was checked.
 
@@ -42,7 +47,7 @@ def random_plant(rng, station_count, max_fields, sizes):
     shared = [f"g{i}" for i in range(max_fields)]
     stations = []
     for number in range(station_count):
-        name = f"s{number}"
+        name = f"s{number}{NAME_ENDINGS[number % len(NAME_ENDINGS)]}"
         commands = [f"{name}/c{i}" for i in range(rng.randint(0, max_fields))]
         commands += rng.sample(shared, rng.randint(0, max_fields))
         if rng.random() < 0.7:
@@ -104,9 +109,9 @@ def spans(block, offset, values):
         yield field, start, end
 
 
-def run(stations, values):
-    text = plant_text(stations, values)
-    return subprocess.run(os.environ["PROGRAM"], input=text, text=True, capture_output=True)
+def run(text, *options):
+    command = [os.environ["PROGRAM"], *options]
+    return subprocess.run(command, input=text, text=True, capture_output=True)
 
 
 def counted(number, noun):
@@ -118,6 +123,7 @@ class Report:
 
     def __init__(self, text):
         self.lines = deque(" ".join(line.split()) for line in text.splitlines())
+        self.addresses = defaultdict(dict)  # For each action, the field at each first bit.
 
     def expect(self, *lines):
         for line in lines:
@@ -172,6 +178,7 @@ class Report:
             seen["a value that's cut short"] += len(value) > 16
         note = " over " + ", ".join(overwritten) if overwritten else ""
         self.expect(f"{action} {field} at {address} {shown}{note}")
+        self.addresses[action][first_bit] = field
         seen["a reading over several commands"] += len(overwritten) > 1
 
 
@@ -210,9 +217,44 @@ def tightest_fit(takes, writes):
     return tightest
 
 
+def check_address_list(text, report, values):
+    """Expects a row for each address in the report's trace, and returns the rows' cells."""
+    expected = ["kind,name,byte,bit,bits"]
+    for kind, action in ("command", "takes"), ("reading", "reads"):
+        for first_bit, field in sorted(report.addresses[action].items()):
+            name = '"' + field.replace('"', '""') + '"' if "," in field or '"' in field else field
+            bits = len(values[field]) * (1 if is_bits(values[field]) else 8)
+            expected.append(f"{kind},{name},{first_bit // 8},{first_bit % 8},{bits}")
+            seen["a name that's quoted"] += name != field
+
+    result = run(text, "--addresses")
+    assert (result.returncode, result.stderr) == (0, ""), result.stderr
+    for found, line in zip(result.stdout.split("\n"), expected + [""], strict=True):
+        assert found == line, f"expected {line!r}, but got {found!r}"
+    return csv.reader(result.stdout.splitlines()[1:], strict=True)
+
+
+def play_controller(rows, values, sent, returned):
+    """Puts the commands into a message of zeros and finds the readings, by these rows alone."""
+    message = bytearray(len(sent))
+    for kind, field, *numbers in rows:
+        start, bit, bits = map(int, numbers)
+        end = start + (bit + bits + 7) // 8
+        value = values[field]
+        number = int(value, 2) if is_bits(value) else int.from_bytes(value, "little")
+        if kind == "command":
+            merged = int.from_bytes(message[start:end], "little") | number << bit
+            message[start:end] = merged.to_bytes(end - start, "little")
+        else:
+            found = int.from_bytes(returned[start:end], "little") >> bit
+            assert found & ((1 << bits) - 1) == number, field
+    assert message == sent
+
+
 def check(stations, field_values):
-    """Checks the whole report, and returns how many bytes longer the message is than it must be."""
-    result = run(stations, field_values)
+    """Checks the report and the list, and returns how many bytes too long the message is."""
+    text = plant_text(stations, field_values)
+    result = run(text)
     stations, values = packed(stations, field_values)
     assert (result.returncode, result.stderr) == (0, ""), result.stderr
     report = Report(result.stdout)
@@ -253,7 +295,8 @@ def check(stations, field_values):
     assert sent_again == expected
 
     report.expect("", "One pass", "The controller sends")
-    message, labels = report.dump(size), list(sent_labels)
+    sent = report.dump(size)
+    message, labels = bytearray(sent), list(sent_labels)
     assert not any(byte for byte, label in zip(message, labels) if label is None)
 
     def expect_intact(action, placed):
@@ -278,6 +321,8 @@ def check(stations, field_values):
     for written in writes:
         expect_intact("reads", written)
     assert not report.lines, report.lines[0]
+
+    play_controller(check_address_list(text, report, field_values), field_values, sent, message)
 
     excess = size - shortest_possible(stations, values)
     assert excess >= 0 and size == tightest_fit(takes, writes)
@@ -307,13 +352,15 @@ def check_refusal(rng, stations, values):
         supported = rng.randrange(needed)
         stations[at] = Station(name, supported, commands, readings)
 
-        result = run(stations, values)
         reason = f"station {name} needs {counted(needed, 'window')}, but supports {supported}"
-        assert (result.returncode, result.stdout) == (1, ""), reason
-        assert result.stderr == f"plant-image: {reason}\n", result.stderr
+        for options in [], ["--addresses"]:
+            result = run(plant_text(stations, values), *options)
+            assert (result.returncode, result.stdout) == (1, ""), reason
+            assert result.stderr == f"plant-image: {reason}\n", result.stderr
         seen["a refusal"] += 1
 
 
+gc.disable()  # Nothing here makes cycles, and looking for them is slow with the large plants.
 rng = random.Random(1)
 bit_plants = [NARROW_BITS] * 300 + [MIXED_BITS] * 100 + [["4", "4", "12", 1]] * 200
 for sizes in [TINY_SIZES] * 200 + [MIXED_SIZES] * 100 + bit_plants:
@@ -321,7 +368,7 @@ for sizes in [TINY_SIZES] * 200 + [MIXED_SIZES] * 100 + bit_plants:
     check(*plant)
     check_with_spare_windows(*plant)
     check_refusal(rng, *plant)
-assert len(seen) == 8 and min(seen.values()) >= 100, seen
+assert len(seen) == 9 and min(seen.values()) >= 100, seen
 
 check(*random_plant(rng, station_count=6, max_fields=3, sizes=[1, 65_535, 65_536, 200_000]))
 check(*random_plant(rng, station_count=100_000, max_fields=3, sizes=TINY_SIZES))
