@@ -1,22 +1,78 @@
 // Writes the list by which the controller puts its commands into the message and finds its
 // readings.
-import ./layout { Layout }
+import ./layout { Layout, WindowTable }
 import ./placed { Placed, readings_in, sent_commands }
-import ./plant { Plant }
-import ./rules { fits, is_safe, selects_all }
+import ./plant { CommandId, Field, Plant, bits_in_pack }
+import ./printed {
+  address_line, command_lines, field_lines, pack_lines, reading_lines, station_lines,
+}
+import ./rules {
+  all_bits, all_exist, fits, has_room, is_safe, selects_all, slot_start, slots_taken,
+}
+
+const heading = "kind,name,byte,bit,bits\n"
 
 // A command that's sent more than once has a row for each copy, since stations read them all.
 pub fn address_list(plant: Plant, layout: Layout) -> Text {
   proved require is_safe(plant, layout), selects_all(plant, layout)
+  claim never panics
+  claim result
+    == "kind,name,byte,bit,bits\n"
+      + command_lines(plant, layout.commands, layout.commands.size)
+      + station_lines(plant, layout, 0)
 
-  var text = "kind,name,byte,bit,bits\n"
-  for command in sent_commands(plant, layout) { text.add(field_rows("command", command)) }
+  var text: Text = heading
+  for slot, command in sent_commands(plant, layout) {
+    invariant text == heading + command_lines(plant, layout.commands, slot)
+
+    text.add(field_rows("command", command))
+  }
+
+  spec commands = text
 
   // The readings grow down from the message's end, so the last station's have the lowest addresses.
   for at, station in reverse plant.stations {
-    for reading in readings_in(station.readings, layout.tables[at]) {
-      text.add(field_rows("reading", reading))
-    }
+    invariant text == commands + station_lines(plant, layout, at)
+
+    text.add(reading_rows(station.readings, layout.tables[at]))
+  }
+
+  text
+}
+
+// No station reads a copy of a command that the controller isn't told to fill. The list has each
+// command that a station takes, at the offset where that station's own windows find it.
+pub proof fn taken_command_is_listed(plant: Plant, layout: Layout, at: Int, i: Int) {
+  require selects_all(plant, layout), 0 <= at < plant.stations.size
+  require 0 <= i < plant.stations[at].commands.size
+
+  spec sent = layout.commands
+  spec command = plant.commands[plant.stations[at].commands[i]]
+  spec slot = slots_taken(plant, sent, layout.tables[at].commands)[i]
+  spec lines = field_lines("command", command, slot_start(plant, sent, slot))
+  claim (command_lines(plant, sent, slot) + lines).is_prefix_of(
+    command_lines(plant, sent, sent.size)
+  )
+
+  lines_stay(plant, sent, slot + 1, sent.size)
+}
+
+proof fn lines_stay(plant: Plant, sent: [CommandId], count: Int, more: Int) {
+  require all_exist(sent, plant.commands.size), 0 <= count <= more <= sent.size
+  claim command_lines(plant, sent, count).is_prefix_of(command_lines(plant, sent, more))
+
+  if count < more { lines_stay(plant, sent, count, more - 1) }
+}
+
+fn reading_rows(readings: [Field], table: WindowTable) -> Text {
+  proved require has_room(table, readings, Int.max_value())
+  claim result == reading_lines(readings, table, readings.size)
+
+  var text = ""
+  for at, reading in readings_in(readings, table) {
+    invariant text == reading_lines(readings, table, at)
+
+    text.add(field_rows("reading", reading))
   }
 
   text
@@ -25,6 +81,7 @@ pub fn address_list(plant: Plant, layout: Layout) -> Text {
 // A byte field's one row, or a row for each field of a pack.
 fn field_rows(kind: Str, placed: Placed) -> Text {
   proved require fits(placed.bytes, Int.max_value()), placed.bytes.size == placed.field.value.size
+  claim result == field_lines(kind, placed.field, placed.bytes.offset)
 
   Placed { field, bytes } = placed
   if not field.is_pack() {
@@ -32,7 +89,11 @@ fn field_rows(kind: Str, placed: Placed) -> Text {
   }
 
   var text = "", start = 0
-  for bit_field in field.bit_fields {
+  for at, bit_field in field.bit_fields {
+    invariant start == all_bits(field.bit_fields[..at]).size
+    invariant text == pack_lines(kind, field.bit_fields[..at], bytes.offset)
+
+    proof bits_in_pack(field, at)
     text.add(row(kind, bit_field.name, bytes.offset + start / 8, start % 8, bit_field.bits.size))
     start += bit_field.bits.size
   }
@@ -41,6 +102,9 @@ fn field_rows(kind: Str, placed: Placed) -> Text {
 }
 
 fn row(kind: Str, name: Str, byte: Int, bit: Int, bits: Int) -> Text {
+  proved require 0 <= byte, 0 <= bit < 8
+  claim result == address_line(kind, name, 8 * byte + bit, bits)
+
   "{kind},{name_cell(name)},{byte},{bit},{bits}\n"
 }
 

@@ -22,8 +22,8 @@ import ./proofs/slots { selected_is_delivered, still_selects }
 import ./rules {
   all_exist, command_bytes, delivers, fewest_windows, has_ample_windows, has_no_repeats, has_room,
   is_needed, is_safe, listed_commands, listed_readings, needed_commands, peak_need, peak_use,
-  reading_bytes, selects, selects_all, size_of, size_with_readings_apart, spares_commands,
-  spares_readings, windows_used,
+  reading_bytes, readings_descend, selects, selects_all, size_of, size_with_readings_apart,
+  spares_commands, spares_readings, windows_used,
 }
 import ./window { Window }
 
@@ -47,6 +47,9 @@ pub fn plan(plant: Plant) -> Layout {
   // A plant is only refused if no layout could serve it.
   claim fails == any station in plant.stations { station.max_windows < fewest_windows(station) }
   claim if succeeds { is_safe(plant, result) and selects_all(plant, result) }
+
+  // The address list relies on this to have its readings by rising address.
+  claim if succeeds { readings_descend(result.tables) }
 
   // No station gets more windows than it supports.
   claim if succeeds {

@@ -153,3 +153,54 @@ pub spec fn shows_readings(
     shows_rows(rows[i], action, reading, reading_offset(readings, table, i))
   }
 }
+
+// A line of the address list, for a field whose lowest bit is this many bits into the message.
+pub spec fn address_line(kind: [u8], name: [u8], address: Int, bits: Int) -> [u8] {
+  kind
+    + ","
+    + (if name.has(',') or name.has('"') { "\"" + name.replace("\"", "\"\"") + "\"" } else { name })
+    + ","
+    + signed_decimal(address / 8)
+    + ","
+    + signed_decimal(address % 8)
+    + ","
+    + signed_decimal(bits)
+    + "\n"
+}
+
+// A line for each of these bit fields, which start a pack at this offset.
+pub spec fn pack_lines(kind: [u8], fields: [BitField], offset: Int) -> [u8] {
+  last = fields.last() else return []
+  earlier = fields[..fields.size - 1]
+  pack_lines(kind, earlier, offset)
+    + address_line(kind, last.name, 8 * offset + all_bits(earlier).size, last.bits.size)
+}
+
+pub spec fn field_lines(kind: [u8], field: Field, offset: Int) -> [u8] {
+  if field.bit_fields.size > 0 { return pack_lines(kind, field.bit_fields, offset) }
+  address_line(kind, field.name, 8 * offset, 8 * field.value.size)
+}
+
+// The lines for the first `count` slots that the controller sends.
+pub spec fn command_lines(plant: Plant, sent: [CommandId], count: Int) -> [u8] {
+  if not (0 < count <= sent.size and sent[count - 1] < plant.commands.size) { return [] }
+  command_lines(plant, sent, count - 1)
+    + field_lines("command", plant.commands[sent[count - 1]], slot_start(plant, sent, count - 1))
+}
+
+// The lines for a station's first `count` readings.
+pub spec fn reading_lines(readings: [Field], table: WindowTable, count: Int) -> [u8] {
+  if not 0 < count <= readings.size { return [] }
+  reading_lines(readings, table, count - 1)
+    + field_lines("reading", readings[count - 1], reading_offset(readings, table, count - 1))
+}
+
+// The lines for the readings of the last station, and so on back to the one at `first`.
+pub spec fn station_lines(plant: Plant, layout: Layout, first: Int) -> [u8] {
+  decreases plant.stations.size - first
+
+  if not 0 <= first < min(plant.stations.size, layout.tables.size) { return [] }
+  readings = plant.stations[first].readings
+  station_lines(plant, layout, first + 1)
+    + reading_lines(readings, layout.tables[first], readings.size)
+}

@@ -238,6 +238,17 @@ pub spec fn is_safe(plant: Plant, layout: Layout) -> Bool {
     })
 }
 
+// Whether each station's readings lie wholly below those of every station before it.
+pub spec fn readings_descend(tables: [WindowTable]) -> Bool {
+  every j in 0..tables.size {
+    every i in 0..j {
+      if tables[i].readings is some(earlier) and tables[j].readings is some(later) {
+        later.offset + later.size <= earlier.offset
+      }
+    }
+  }
+}
+
 pub spec fn windows_used(table: WindowTable) -> Int {
   table.commands.size + if table.readings is none { 0 } else { 1 }
 }

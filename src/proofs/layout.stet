@@ -80,6 +80,8 @@ proof fn stacks_are_apart(plant: Plant, tables: [WindowTable], size: Int) {
   claim every i in 0..tables.size {
     every j in 0..i { spares_readings(tables[i], tables[j]) }
   }
+
+  claim readings_descend(tables)
 }
 
 spec fn size_if_sent(plant: Plant, sent: [CommandId], id: Int) -> Int {
