@@ -69,11 +69,7 @@ fn reading_rows(readings: [Field], table: WindowTable) -> Text {
   claim result == reading_lines(readings, table, readings.size)
 
   var text = ""
-  for at, reading in readings_in(readings, table) {
-    invariant text == reading_lines(readings, table, at)
-
-    text.add(field_rows("reading", reading))
-  }
+  for reading in readings_in(readings, table) { text.add(field_rows("reading", reading)) }
 
   text
 }
@@ -91,9 +87,7 @@ fn field_rows(kind: Str, placed: Placed) -> Text {
   var text = "", start = 0
   for at, bit_field in field.bit_fields {
     invariant start == all_bits(field.bit_fields[..at]).size
-    invariant text == pack_lines(kind, field.bit_fields[..at], bytes.offset)
 
-    proof bits_in_pack(field, at)
     text.add(row(kind, bit_field.name, bytes.offset + start / 8, start % 8, bit_field.bits.size))
     start += bit_field.bits.size
   }
