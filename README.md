@@ -6,6 +6,7 @@ stays short. The command prints each station's window table, and traces one simu
 
     stet build -o tmp/plant-image
     tmp/plant-image examples/ore.plant
+    tmp/plant-image --addresses examples/ore.plant > addresses.csv
 
 It reads standard input if there's no file. It exits with 1 if the plant has a mistake or can't be
 mapped, 2 for a wrong argument or a file that can't be read, and 3 if the output can't be written.
@@ -95,6 +96,28 @@ Stations share one if it has the same shared commands in the same order, and not
 pack has its own copy of a shared bit field, and the summary counts the copies. NOTES.md has the
 rules in full.
 
+## The controller's address list
+
+With `--addresses`, before or after any file name, the command prints a list for the controller to
+import, in place of the whole report. It's comma-separated, with LF line ends. For the first plant
+above, it is:
+
+    kind,name,byte,bit,bits
+    command,stop,0,0,8
+    command,crusher/speed,1,0,16
+    reading,belt/weight,1,0,16
+    reading,crusher/load,3,0,8
+
+The commands come first and then the readings, each by rising address. `byte` and `bit` say where
+the field starts in the message, as the trace does, and `bits` is its size. A byte field has bit 0,
+and 8 bits for each byte. Packs, spare bits and unused bytes get no row. A name is as in the trace,
+but one with a comma or a double quote is put in double quotes, with its own doubled.
+
+**A command that's sent more than once has a row for each copy,** all with the same name. The
+controller has to put the command at every one of them, since different stations read them.
+
+A plant that's refused gets no heading, and the exit codes are the same as for the report.
+
 ## What's proved
 
 These hold for every plant that has been read, in any run that doesn't run out of memory. The terms
@@ -135,7 +158,8 @@ message's length", a pack counts as one command or reading.
 - It's never longer than the commands that it sends plus all the readings.
 
 **What's printed**
-- The summary and the tables that are printed are those of the layout that was planned. Nothing is
+- The summary, the tables and the address list that are printed are those of the layout that was
+  planned. The list is printed only with the option, and the report only without it. Nothing is
   printed to standard output for a plant that's refused.
 - The summary is right to the byte: the length, the figure with no reuse, and the "sent N times"
   lines, which count a bit field in every pack that holds it. So is each "uses N of M" heading.
@@ -144,18 +168,25 @@ message's length", a pack counts as one command or reading.
 - A station's `takes`, `writes` and `reads` rows have each field's name and value, and the offset
   that its windows map it to. Each bit field has its own row, with its lowest bit's address and its
   binary digits. This proof stops at the rows, before they're put together as a trace.
+- The address list is right to the byte: its heading, its quoting, and a row for each reading and
+  each copy of a command, at the address that the trace's rows are proved to have. Every command
+  that a station takes is listed where that station's windows find it.
+- The list has the commands in the order that they're sent, and then the readings from the last
+  station back to the first. Each station's readings lie below those of the stations before it.
 
 ## What's only tested
 
 test/replay.py checks every line of the built program's output, on random plants with up to 100,000
 stations, fields of up to 200,000 bytes and packs of up to 50,000 bit fields, and on plants that
-must be refused.
+must be refused. It also plays a controller that has only the address list.
 
 - That the file is read as it's meant, that a file with no mistake reaches the planner, the wording
   of errors, and the exit codes.
 - That packs are cut where the rule says, that stations with the same pack share it, and that a
   plant with no bit fields is mapped and printed as it was before there were any.
 - Lining up the columns, putting the trace together, its two dumps and its "over" notes.
+- That the list has no copy of a command that no station takes, and that a CSV reader gets each name
+  back as it was.
 - Sharing when any station is short of windows. A heuristic then chooses the layout, and may miss
   the shortest.
 - That the message is no longer than every field or pack counted once, if the windows can reach the
@@ -164,4 +195,5 @@ must be refused.
 
 A plant of 100,000 stations and 1.2 million fields takes a second or two and under 400 MB, or about
 600 MB if they're all wide bit fields. The simulated pass holds real bytes, so a large field takes
-about three times its size in memory, however many stations take it, or more if it's sent again.
+about three times its size in memory, however many stations take it, or more if it's sent again. The
+address list needs no pass, and for that plant takes about half the time and 70% of the memory.
