@@ -2,7 +2,7 @@
 // readings.
 import ./layout { Layout, WindowTable }
 import ./placed { Placed, readings_in, sent_commands }
-import ./plant { CommandId, Field, Plant, bits_in_pack }
+import ./plant { CommandId, Field, Plant }
 import ./printed {
   address_line, command_lines, field_lines, pack_lines, reading_lines, station_lines,
 }
