@@ -1,5 +1,5 @@
 #!/usr/bin/env python3
-"""Checks every line that the built program prints, on random plants of up to 100,000 stations.
+"""Checks every line that the built program prints, on small random plants.
 
 This plays the stations from the printed tables, on the bytes of the first dump, and expects to end
 with the second. Each byte also has a label that says whose it is, so that a wrong one can't pass by
@@ -8,9 +8,10 @@ send the first dump and to find every reading in the second.
 
 A byte field's value is bytes here, and a bit field's is a string of binary digits. A block is a
 tuple of the fields that are placed together: one byte field, or a pack.
+
+replay_large.py runs the same checks on plants of up to 100,000 stations.
 """
 import csv
-import gc
 import os
 import random
 import subprocess
@@ -360,30 +361,12 @@ def check_refusal(rng, stations, values):
         seen["a refusal"] += 1
 
 
-gc.disable()  # Nothing here makes cycles, and looking for them is slow with the large plants.
-rng = random.Random(1)
-bit_plants = [NARROW_BITS] * 300 + [MIXED_BITS] * 100 + [["4", "4", "12", 1]] * 200
-for sizes in [TINY_SIZES] * 200 + [MIXED_SIZES] * 100 + bit_plants:
-    plant = random_plant(rng, station_count=rng.randint(0, 12), max_fields=4, sizes=sizes)
-    check(*plant)
-    check_with_spare_windows(*plant)
-    check_refusal(rng, *plant)
-assert len(seen) == 9 and min(seen.values()) >= 100, seen
-
-check(*random_plant(rng, station_count=6, max_fields=3, sizes=[1, 65_535, 65_536, 200_000]))
-check(*random_plant(rng, station_count=100_000, max_fields=3, sizes=TINY_SIZES))
-check(*random_plant(rng, station_count=4, max_fields=50_000, sizes=TINY_SIZES))
-check(*random_plant(rng, station_count=20_000, max_fields=6, sizes=NARROW_BITS))
-
-# These packs never come to whole bytes, so each is a station's whole memory.
-points = {"g": "1", "b/r": "0"}
-points |= {f"{name}{i}": random_value(rng, "8") for name in ("g", "b/r") for i in range(50_000)}
-commands, readings = ([name for name in points if name[0] == first] for first in "gb")
-takers = [Station(name, 1, commands, []) for name in ("a1", "a2")]
-assert check(takers + [Station("b", 1, [], readings)], points) == 0
-
-# A logger takes every station's command through one window, which only one order allows.
-setpoints = {f"g{i}": rng.randbytes(2) for i in range(50_000)}
-logger = Station("logger", 1, rng.sample(list(setpoints), len(setpoints)), [])
-actuators = [Station(f"at_{name}", 1, [name], []) for name in setpoints]
-assert check([logger] + actuators, setpoints) == 0
+if __name__ == "__main__":
+    rng = random.Random(1)
+    bit_plants = [NARROW_BITS] * 300 + [MIXED_BITS] * 100 + [["4", "4", "12", 1]] * 200
+    for sizes in [TINY_SIZES] * 200 + [MIXED_SIZES] * 100 + bit_plants:
+        plant = random_plant(rng, station_count=rng.randint(0, 12), max_fields=4, sizes=sizes)
+        check(*plant)
+        check_with_spare_windows(*plant)
+        check_refusal(rng, *plant)
+    assert len(seen) == 9 and min(seen.values()) >= 100, seen
