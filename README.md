@@ -120,42 +120,49 @@ A plant that's refused gets no heading, and the exit codes are the same as for t
 
 ## What's proved
 
-These hold for every plant that has been read, in any run that doesn't run out of memory. The terms
-that the claims use are in src/rules.stet and src/printed.stet. Under "The layout" and "The
-message's length", a pack counts as one command or reading.
+These hold for every plant, in any run that doesn't run out of memory. They're about the plant as
+the program has read it and packed it. That it has the file's names, sizes, order and window counts,
+and that each pack ends where the rule says, is only tested.
+
+Under "The layout" and "The message's length", a pack counts as one command or reading. The terms
+that the claims use are in src/rules.stet and src/printed.stet.
 
 **The program**
 - It never panics, whatever the input. Reading, planning and each step of the simulated pass always
   end.
 - The plant that's read lists only commands that exist, no station lists one twice, and no field is
-  empty. That it's the plant which the file describes is only tested.
+  empty.
 
 **Bit fields**
 - Packing leaves each station with the fields that it declared, in order. A pack has the fewest
   bytes that hold its fields' bits, one after another.
-- Each bit of a pack of commands reaches its station's memory as it was sent. Each bit of a pack of
-  readings is at its address in the message that returns. The spare bits of both are zeros, so no
-  old command bit comes back in them.
+- In the simulated pass, each command bit reaches its station's memory as it was sent, and each
+  reading bit returns at its address. Spare bits are zeros, so no old command bit returns in them.
 
 **The layout**
-- A station's windows cover its own commands, in order, and never another that has the same value.
+- A station's windows cover just the commands that it lists, in order, whatever their values.
 - In the simulated pass, every station receives exactly its own commands, so none is overwritten
   before its last reader has seen it. No station writes over its own commands either.
 - Every reading is intact in the message that returns, in its station's window.
 - Bytes that carry no command leave the controller as zeros.
 - No station gets more windows than it supports.
-- The planner refuses a plant exactly when a station lacks a window for a direction that it uses.
+- The planner refuses a plant exactly when a station can't have one window for its commands, if it
+  has any, and another for its readings, if it has any.
 
 **The message's length**
-- It's never longer than it would be with no reuse. Nor is it longer than the most that's in use at
-  one station: the commands that it and later stations list, and the readings that it and earlier
-  ones write. Both bounds count a shared command once for each station.
-- If every station has ample windows, no command is sent twice, and the length is exactly that peak
-  with each command counted once. A station has ample windows if, besides one for any readings, it
-  has one for each of its commands, or else 2k + 1, where k of its commands are taken by a later
-  station too. All the bytes of that peak are needed at once, so no layout could be shorter. That
-  last step is an argument, and isn't a claim.
-- It's never longer than the commands that it sends plus all the readings.
+- It's never longer than it would be with no reuse, or than the commands that it sends plus all the
+  readings.
+- It's never longer than the *peak*, which is the most bytes in use at any one station: the commands
+  that it and later stations list, and the readings that it and earlier ones write. Like "no reuse",
+  this counts a shared command for each station that takes it.
+- If every station has ample windows, no byte command or pack is sent twice, and the length is
+  exactly the peak with each counted once. A shared bit field is still sent in every different pack
+  that holds it.
+
+A station has *ample* windows if, besides one for any readings, it has one for each of its commands.
+So does one with 2k + 1, where k of its commands are taken by a later station too. The whole peak is
+needed at once, since a station doesn't write over its own commands, so with ample windows no layout
+could be shorter. That last step is an argument, and isn't proved.
 
 **What's printed**
 - The summary, the tables and the address list that are printed are those of the layout that was
@@ -169,10 +176,9 @@ message's length", a pack counts as one command or reading.
   that its windows map it to. Each bit field has its own row, with its lowest bit's address and its
   binary digits. This proof stops at the rows, before they're put together as a trace.
 - The address list is right to the byte: its heading, its quoting, and a row for each reading and
-  each copy of a command, at the address that the trace's rows are proved to have. Every command
-  that a station takes is listed where that station's windows find it.
-- The list has the commands in the order that they're sent, and then the readings from the last
-  station back to the first. Each station's readings lie below those of the stations before it.
+  each copy of a command, at the same address as in the trace's rows. Every command that a station
+  takes is listed where that station's windows find it.
+- The list has the commands and then the readings, each by rising address.
 
 ## What's only tested
 
@@ -188,8 +194,9 @@ list.
 - Lining up the columns, putting the trace together, its two dumps and its "over" notes.
 - That the list has no copy of a command that no station takes, and that a CSV reader gets each name
   back as it was.
-- Sharing when any station is short of windows. A heuristic then chooses the layout, and may miss
-  the shortest.
+- How much is shared when any station's windows aren't ample. The layout is still proved safe, and
+  no longer than with no reuse. But a heuristic chooses it, and it can be many times longer than the
+  shortest. REVIEWS.md has an example.
 - That the message is no longer than every field or pack counted once, if the windows can reach the
   commands in the order that the file declares them. If each station has one window for all its
   commands, or one for each, any order that they can reach will do.
