@@ -43,3 +43,51 @@ The written rules allow each of these, but each could hurt a user. The worst is 
    no-break space, and their rows look like two copies of one command.
 6. **A mistyped size is costly, even for the list.** `command c 4294967295` lists correctly, but
    takes 9 s and 4 GB, so a few such lines would use up a machine's memory.
+
+## 2027-01-07, a second look
+
+**One small bug, in an exit code. I found none in mapping, the report or the address list.**
+
+### Bug
+1. **The help exits with 101 if it can't be written.** Run `plant-image --help > /dev/full`, or
+   `plant-image -h >&-`. The right code is 3, since README.md says "3 if the output can't be
+   written", and the report and the list do give 3. The program prints "The program couldn't write
+   its standard output." and exits with 101, which README.md doesn't list. No data is harmed.
+
+### What I tried
+- Rules 8 and 10 of NOTES.md, against builds of the older commits. On 54,000 random plants, some
+  with a line moved or repeated, the output, errors and exit codes were those from before
+  `--addresses`. The 28,000 with no bit fields also matched the build from before there were any.
+  Both tickets' cases pass.
+- 107,000 plants built from a known order, with up to 60 shared commands or packs and 40 stations,
+  put through test/replay.py's checks. None was longer than each field once.
+- Every Unicode character in a name, but for ASCII white space, `/` and `#`. Each is refused, or
+  comes out unchanged in the trace's rows, its "over" notes and the list.
+- Slow and non-blocking pipes, a named pipe, a socket, a terminal that hangs up, signals, and a
+  file-size limit at the output's last byte. No run that was cut short exited with 0.
+- 13 large plants, such as a station with 100,000 windows, 1,000 stations that each take 1,000
+  commands in another order, and a very long note among 100,000 rows. The slowest took 4 s, and
+  README.md's figures for time and memory held.
+
+### For the owner to decide
+The six points above are still open. These are new, with the worst first.
+
+1. **One small station can undo the sharing of all the others.** Declare `g0` to `g118`, each shared
+   and of 2 bytes. Add 100 stations with one window each, where station N, from 0, takes the 20
+   commands from `gN` on. The message is 238 bytes. Now add a last station with one window, which
+   takes `g1` and then `g0`. The message is 4,004 bytes, the same as with no reuse, though 242 would
+   do with a copy for that station alone. The summary has 118 "sent N times" lines, and doesn't
+   name the station. Unlike point 1 above, no two stations have the same commands. Should the
+   others keep their sharing?
+2. **"A pack comes where its last field is declared" can be read in two ways.** The program goes by
+   whichever field is declared last in the file, and not by the pack's own last field. Declare
+   `shared a 4 bits`, `shared b 4 bits`, `shared c 1` and `shared d 1`. Station p has one window,
+   and takes `a b c`. Station q has two, and takes `c` and two 1-byte commands of its own. Station r
+   has two, and takes `b a c d`. By the pack's own last field, the windows reach the declared order,
+   so README.md promises 6 bytes. The program gives 7. The ticket settles this "as the program has
+   it", so I don't count it as a bug. Should NOTES.md say which is meant, and how two packs with the
+   same place are ordered?
+3. **A station can't have a command and a reading with one name,** and neither README.md nor
+   NOTES.md says so. `command speed 2` and then `reading speed 2`, as for a set speed and a measured
+   one, is refused with "this station already has a field with this name". The list's `kind` would
+   tell them apart. Is that the rule?
