@@ -42,3 +42,10 @@ expect_text err 'no such file or folder'
 expect_exit 0 "$PROGRAM" --help
 expect_text out usage
 expect_text out --addresses
+
+expect_exit 3 sh -c '"$PROGRAM" -h >&-'
+expect_text err 'the output is incomplete'
+if [ -w /dev/full ]; then
+  expect_exit 3 sh -c '"$PROGRAM" --help > /dev/full'
+  expect_text err 'the output is incomplete'
+fi
