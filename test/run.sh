@@ -25,12 +25,19 @@ expect_text out 'with no reuse'
 expect_exit 0 "$PROGRAM" --addresses in
 expect_text out 'command,a/x,0,0,16'
 
-if [ -w /dev/full ]; then
-  expect_exit 3 sh -c '"$PROGRAM" in > /dev/full'
-  expect_text err 'the output is incomplete'
-  expect_exit 3 sh -c '"$PROGRAM" --addresses in > /dev/full'
-  expect_text err 'the output is incomplete'
-fi
+# Whatever a command line prints, and however that's lost, the exit code is 3 and there's an error.
+expect_loss() {
+  for first in in - --addresses --help -h; do
+    for second in '' --addresses --help -h; do
+      expect_exit 3 sh -c "\"\$PROGRAM\" $first $second < in $1"
+      expect_text err 'plant-image: the output is incomplete'
+    done
+  done
+}
+
+expect_loss '>&-'
+expect_loss '1< in'
+if [ -w /dev/full ]; then expect_loss '> /dev/full'; fi
 
 echo 'sensor x 1' > in
 expect_exit 1 "$PROGRAM" in
@@ -42,10 +49,3 @@ expect_text err 'no such file or folder'
 expect_exit 0 "$PROGRAM" --help
 expect_text out usage
 expect_text out --addresses
-
-expect_exit 3 sh -c '"$PROGRAM" -h >&-'
-expect_text err 'the output is incomplete'
-if [ -w /dev/full ]; then
-  expect_exit 3 sh -c '"$PROGRAM" --help > /dev/full'
-  expect_text err 'the output is incomplete'
-fi
