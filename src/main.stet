@@ -26,6 +26,14 @@ fn report_error(exit_code: u8, message: Str) -> u8 {
   io.report(exit_code, "plant-image: {system.unquoted_line(message)}")
 }
 
+fn report_lost_output(error: io.Error) -> u8 {
+  report_error(3, "the output is incomplete: {error}")
+}
+
+fn print_help(lines: [LogLine]) fails io.Error {
+  io.with_stdout(add => for line in lines { add("{line}\n") })
+}
+
 fn print_tables(plant: Plant, layout: Layout) fails io.Error {
   proved require is_safe(plant, layout), selects_all(plant, layout)
   claim if succeeds {
@@ -77,9 +85,22 @@ fn main() -> u8 {
     after plan(_) returned _ { print_trace returned _ or print_addresses returned _ }
   }
 
-  claim never uses Stdout except [cli.read, cli.report, print_addresses, print_tables, print_trace]
+  claim never uses Stdout except [
+    cli.read,
+    cli.report,
+    print_addresses,
+    print_help,
+    print_tables,
+    print_trace,
+  ]
 
-  options = cli.read<Options>("plant-image") catch e { return cli.report(e) }
+  // The library would exit with 101 if its help were lost, so the help is printed here.
+  options = cli.read<Options>("plant-image", prints_help: false) catch stop {
+    if stop.reason is not :help { return cli.report(stop) }
+    print_help(stop.help) catch e { return report_lost_output(e) }
+    return 0
+  }
+
   input = io.reader_or_stdin(options.file?.path()).read_all() catch e {
     return report_error(2, "{e}")
   }
@@ -101,7 +122,7 @@ fn main() -> u8 {
       print_trace(plant, layout)
     }
   } catch e {
-    return report_error(3, "the output is incomplete: {e}")
+    return report_lost_output(e)
   }
 
   0

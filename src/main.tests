@@ -73,9 +73,24 @@ test "a station with too few windows is named, and no layout is printed" with sc
   })
 }
 
+test "the help is printed in place of anything else" with scenarios {
+  help = """
+    usage: plant-image [options] [FILE]
+    Maps a plant's fields into one message. Reads standard input if there's no FILE.
+      --addresses  print the controller's address list, as CSV, in place of the report
+      -h, --help
+
+    """
+  with_tool(() => {
+    expect run_command(each("--help", "-h", "in --addresses -h")) == CommandResult { stdout: help }
+    expect run_command("--bad")
+      == CommandResult { exit_code: 2, stderr: "plant-image: unknown option --bad (see --help)\n" }
+  })
+}
+
 test "a reader that goes away ends the tool with 141" with scenarios {
   with_tool(() => {
-    process = start_command("in")
+    process = start_command(each("in", "--help"))
     process.close_output()
     expect process.wait_for_exit(1m) == 141
   })
