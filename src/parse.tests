@@ -182,3 +182,12 @@ test "each mistake in a bit field is reported with its line" {
     problem: :shared_unused,
   }
 }
+
+test "a comment doesn't swallow a field after a line separator" {
+  input = "station a windows 2\ncommand x 1 # speed\u{2028}command y 1\nreading r 1\n"
+  expect parse(input) fails Mistake { line: 2, .. }
+  expect parse("# plant\u{85}station a windows 1\u{85}command x 1\u{85}") fails Mistake {
+    line: 1,
+    ..,
+  }
+}
