@@ -191,3 +191,34 @@ test "a comment doesn't swallow a field after a line separator" {
     ..,
   }
 }
+
+// Besides LF, these are the characters at which Unicode says that a line has to break.
+const other_line_ends = "\r\u{b}\u{c}\u{85}\u{2028}\u{2029}"
+
+// Expects the comment to be a mistake if an editor could show it as several lines, and otherwise to
+// make no difference.
+fn expect_comment_is_one_line(comment: [u8]) {
+  start = "station a windows 1\ncommand x 1 "
+  is_broken = comment.utf8_lossy().chars.any(c => other_line_ends.chars.has(c))
+  plant = parse(concat([start, "#", comment, "command y 1\n"])) catch mistake {
+    expect is_broken and mistake.line == 2
+    return
+  }
+
+  expect not is_broken and plant == parse(start)
+}
+
+test "a comment may hold any character that doesn't end a line" {
+  set_time_limit(120s)
+  for code in 0..=0x10ffff {
+    if Char.of(u32(code)) is some(c) and c != '\n' { expect_comment_is_one_line("{c}") }
+  }
+}
+
+test "a comment that isn't UTF-8 is only refused for a line end" {
+  // Four of these bytes can make a line end, a part of one or a near miss, beside a stray byte.
+  bytes: List<u8> = [0x0b, 0x0c, 0xc2, 0x85, 0xe2, 0x80, 0xa8, 0xa9, 0xff, '#']
+  for number in 0..10_000 {
+    expect_comment_is_one_line(number.zero_pad(4).bytes.map(digit => bytes[digit - '0']))
+  }
+}
