@@ -29,7 +29,12 @@ its memory.
 
 Values are only for the simulated pass, and one that's left out is made up. A size is from 1 to
 4,294,967,295 bytes. A name is one word, with no `/` or `#`, so leave a space between a name and a
-comment. Lines end with LF or CR LF. That plant gives:
+comment.
+
+Lines end with LF or CR LF, and are counted by LF. A comment can't hold U+2028, U+2029, U+0085, a
+form feed or a vertical tab, which an editor may show as a line break. It needn't be UTF-8.
+
+That plant gives:
 
     Message: 4 bytes (7 with no reuse)
 

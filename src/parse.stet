@@ -16,6 +16,7 @@ import ./rules { is_command_list }
 pub table Problem | message: Str {
   not_utf8        | "the line isn't UTF-8"
   bad_line_end    | "a line has to end with LF or CR LF, and not just CR"
+  broken_comment  | "a comment can't contain U+2028, U+2029, U+0085, a form feed or a vertical tab, which may look like a line break, so end the line with LF"
   unknown_line    | "expected `shared`, `station`, `command` or `reading`"
   bad_station     | "expected `station NAME windows COUNT`"
   bad_field       | "expected a name and a size, and then `= HEX` or nothing"
@@ -37,6 +38,9 @@ pub table Problem | message: Str {
 }
 
 pub data Mistake { line: Int, problem: Problem }
+
+// An editor may show any of these as a line break, though only LF ends a line here.
+const other_line_breaks: List<Text> = ["\u{2028}", "\u{2029}", "\u{85}", "\u{c}", "\u{b}"]
 
 type FieldSize = u32 where it >= 1
 type BitCount = Int where 1 <= it <= 32
@@ -107,6 +111,10 @@ fn words_before_comment(line: [u8]) -> List<Str> {
   text = before.utf8() else fail Problem.not_utf8
   words = text.words().list()
   if comment is not none and words is [_, name] and text.ends_with(name) { fail Problem.bad_name }
+  if comment is some(bytes) and other_line_breaks.any(line_break => bytes.contains(line_break)) {
+    fail Problem.broken_comment
+  }
+
   words
 }
 

@@ -185,11 +185,16 @@ test "each mistake in a bit field is reported with its line" {
 
 test "a comment doesn't swallow a field after a line separator" {
   input = "station a windows 2\ncommand x 1 # speed\u{2028}command y 1\nreading r 1\n"
-  expect parse(input) fails Mistake { line: 2, .. }
+  expect parse(input) fails Mistake { line: 2, problem: :broken_comment }
   expect parse("# plant\u{85}station a windows 1\u{85}command x 1\u{85}") fails Mistake {
     line: 1,
-    ..,
+    problem: :broken_comment,
   }
+}
+
+test "a form feed outside a comment is still a space, and doesn't count as a line" {
+  expect parse("\u{c}# page 2\nstation\u{c}a windows 1") == parse("station a windows 1")
+  expect parse("\u{c}\n# page 2\u{c}") fails Mistake { line: 2, problem: :broken_comment }
 }
 
 // Besides LF, these are the characters at which Unicode says that a line has to break.
