@@ -227,3 +227,15 @@ test "a comment that isn't UTF-8 is only refused for a line end" {
     expect_comment_is_one_line(number.zero_pad(4).bytes.map(digit => bytes[digit - '0']))
   }
 }
+
+test "a name with a character that can't be seen isn't taken for another" {
+  expect parse("station a windows 1\ncommand x 1\ncommand x\u{a0} 1\n") fails Mistake {
+    line: 3,
+    ..,
+  }
+
+  expect parse("shared stop 1\nstation a\u{200b} windows 1\ncommand stop\n") fails Mistake {
+    line: 2,
+    ..,
+  }
+}
