@@ -239,3 +239,49 @@ test "a name with a character that can't be seen isn't taken for another" {
     ..,
   }
 }
+
+// Unicode's white space, apart from the ASCII characters that end a word, and then the four others.
+fn is_hidden_in_a_name(code: Int) -> Bool {
+  code is 0xb | 0x85 | 0xa0 | 0x1680 | 0x2000..=0x200a | 0x2028 | 0x2029 | 0x202f | 0x205f | 0x3000
+    or code is 0xad | 0x200b | 0x2060 | 0xfeff
+}
+
+test "a name may hold any character that can be seen and is safe to print" {
+  set_time_limit(120s)
+  for code in 0x80..=0x10ffff {
+    c = Char.of(u32(code)) else continue
+    plant = parse("station a{c} windows 0") catch _ {
+      expect is_hidden_in_a_name(code) or c.is_unsafe_to_print()
+      continue
+    }
+
+    expect not is_hidden_in_a_name(code) and plant.stations[0].name == "a{c}"
+  }
+}
+
+test "wherever a name has a hidden character, the error says which it is" {
+  code = each(List.filled_by(0x10000, code => code).filter(is_hidden_in_a_name))
+  c = Char.of(u32(code)) else panic("it isn't a surrogate")
+  name = each("{c}ö", "ö{c}", "ö{c}ö")
+  line = each(
+    "shared {name} 1",
+    "station {name} windows 1",
+    "command {name}",
+    "command {name} 1",
+    "reading {name} 1 bit",
+
+    // These look right if the character is taken for a space.
+    "station {name}windows 1",
+    "reading {name}1",
+    "command {name}# a comment",
+  )
+
+  start = if line.starts_with("shared") { "\n" } else { "station a windows 2\n" }
+  _ = parse(start + line) catch mistake {
+    expect mistake.line == 2
+    expect mistake.problem.message.contains("U+{code.hex(4).upper_ascii()}")
+    return
+  }
+
+  panic("accepted {line}")
+}
