@@ -71,6 +71,6 @@ Rules 4 and 6 count packs in place of bit fields.
 - The heading `kind,name,byte,bit,bits` always comes first, then the commands, then the readings,
   each by rising address. Packs, spare bits and unused bytes get no row. Lines end with LF.
 - A name is as in the trace. It's quoted, with its own double quotes doubled, only if it has a comma
-  or a double quote. One that starts with `=` or a byte-order mark is left as it is.
+  or a double quote. One that starts with `=` is left as it is.
 - `byte` and `bit` are the address of the field's lowest bit, and `bits` is its size, in plain
   decimal. A byte field has its first byte, bit 0, and 8 bits for each byte.

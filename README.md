@@ -28,8 +28,12 @@ its memory.
       reading weight 2 = 0abc
 
 Values are only for the simulated pass, and one that's left out is made up. A size is from 1 to
-4,294,967,295 bytes. A name is one word, with no `/` or `#`, so leave a space between a name and a
-comment.
+4,294,967,295 bytes.
+
+A name is one word, with no `/` or `#`, so leave a space between a name and a comment. It can't hold
+any Unicode white space, such as a no-break space, or the invisible U+00AD, U+200B, U+2060 or
+U+FEFF, and the error says which one it has. Other look-alike names aren't detected, such as a Latin
+`a` and a Cyrillic `а`. A byte-order mark at the file's start is skipped.
 
 Lines end with LF or CR LF, and are counted by LF. A comment can't hold U+2028, U+2029, U+0085, a
 form feed or a vertical tab, which an editor may show as a line break. It needn't be UTF-8.

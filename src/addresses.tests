@@ -72,7 +72,7 @@ test "a name is quoted for a comma or a double quote" {
 }
 
 test "no other name is quoted or changed" {
-  name = each("=1+1", "-x", "a;b", "it's", `\.`, "007", "\u{feff}a", "a\u{a0}b", "“a”")
+  name = each("=1+1", "-x", "a;b", "it's", `\.`, "007", "\u{200d}a", "a\u{301}b", "“a”")
   expect list_of("shared {name} 1\nstation a windows 1\ncommand {name}")
     == "kind,name,byte,bit,bits\ncommand,{name},0,0,8\n"
 }

@@ -597,3 +597,37 @@ test "a plant that's refused gets no heading, and the same message and exit code
       == CommandResult { exit_code: 2, stderr: "plant-image: \"x\": no such file or folder\n" }
   })
 }
+
+test "hidden text is explained, and nothing is printed" with scenarios {
+  swallowed = "station a windows 2\ncommand x 1 # speed\u{2028}command y 1\nreading r 1\n"
+  look_alike = "station a windows 1\ncommand x 1\ncommand x\u{a0} 1\n"
+  with_tool(() => {
+    options = each("", "--addresses")
+    expect run_command(options, input: swallowed) == CommandResult {
+      exit_code: 1,
+      stderr: "plant-image: line 2: a comment can't contain U+2028, U+2029, U+0085, a form feed or "
+        + "a vertical tab, which may look like a line break, so end the line with LF\n",
+    }
+
+    expect run_command(options, input: look_alike) == CommandResult {
+      exit_code: 1,
+      stderr: "plant-image: line 3: a name can't contain white space or an invisible character, "
+        + "but this one has U+00A0, so retype it\n",
+    }
+  })
+}
+
+test "names in any script are listed, and a comment may have invisible characters" with scenarios {
+  plant = """
+    \u{feff}# Åsen\u{a0}mill\u{200b}
+    station Åsen windows 2
+    command värme 2 # 20\u{a0}kW
+    reading 温度 1
+    """
+  expect_addresses(plant, """
+    kind,name,byte,bit,bits
+    command,Åsen/värme,0,0,16
+    reading,Åsen/温度,2,0,8
+
+    """)
+}

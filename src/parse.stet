@@ -21,6 +21,7 @@ pub table Problem | message: Str {
   bad_station     | "expected `station NAME windows COUNT`"
   bad_field       | "expected a name and a size, and then `= HEX` or nothing"
   bad_name        | "a name can't contain /, # or a control character"
+  hidden(Char)    | "a name can't contain white space or an invisible character"
   bad_size        | "a size is a number of bytes from 1 to 4294967295"
   bad_value       | "a value needs two hex digits for each byte of the field"
   bad_bit_field   | "expected a name and `N bits`, and then `= BINARY` or nothing"
@@ -38,6 +39,11 @@ pub table Problem | message: Str {
 }
 
 pub data Mistake { line: Int, problem: Problem }
+
+pub fn Mistake.message(self) -> Text {
+  :hidden(c) = @problem else return @problem.message
+  "{@problem.message}, but this one has U+{Int(c).hex(4).upper_ascii()}, so retype it"
+}
 
 // An editor may show any of these as a line break, though only LF ends a line here.
 const other_line_breaks: List<Text> = ["\u{2028}", "\u{2029}", "\u{85}", "\u{c}", "\u{b}"]
@@ -103,13 +109,18 @@ fn Parser.add_line(edit self, bytes: [u8]) {
   }
 }
 
-// Refuses a line whose comment may have been meant as part of the plant.
+// Refuses a line that may not be what it looks like, as when its comment was meant as part of the
+// plant.
 fn words_before_comment(line: [u8]) -> List<Str> {
   if line.trim().has('\r') { fail Problem.bad_line_end }
 
   (before, comment) = line.cut('#')
   text = before.utf8() else fail Problem.not_utf8
   words = text.words().list()
+
+  // This comes before the line's shape is checked, since the character may look like a word's end.
+  if words is ["shared" | "station" | "command" | "reading", name, ..] { check_visible(name) }
+
   if comment is not none and words is [_, name] and text.ends_with(name) { fail Problem.bad_name }
   if comment is some(bytes) and other_line_breaks.any(line_break => bytes.contains(line_break)) {
     fail Problem.broken_comment
@@ -199,6 +210,14 @@ fn Parser.sample(edit self, size: FieldSize) -> List<u8> {
     @last_sample = @last_sample % 255 + 1
     @last_sample
   })
+}
+
+fn check_visible(name: Str) {
+  for c in name.chars {
+    if c.is_space() or c is '\u{ad}' | '\u{200b}' | '\u{2060}' | '\u{feff}' {
+      fail Problem.hidden(c)
+    }
+  }
 }
 
 fn check_name(name: Str) {

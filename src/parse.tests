@@ -231,12 +231,12 @@ test "a comment that isn't UTF-8 is only refused for a line end" {
 test "a name with a character that can't be seen isn't taken for another" {
   expect parse("station a windows 1\ncommand x 1\ncommand x\u{a0} 1\n") fails Mistake {
     line: 3,
-    ..,
+    problem: :hidden('\u{a0}'),
   }
 
   expect parse("shared stop 1\nstation a\u{200b} windows 1\ncommand stop\n") fails Mistake {
     line: 2,
-    ..,
+    problem: :hidden('\u{200b}'),
   }
 }
 
@@ -279,7 +279,7 @@ test "wherever a name has a hidden character, the error says which it is" {
   start = if line.starts_with("shared") { "\n" } else { "station a windows 2\n" }
   _ = parse(start + line) catch mistake {
     expect mistake.line == 2
-    expect mistake.problem.message.contains("U+{code.hex(4).upper_ascii()}")
+    expect mistake.message().contains("U+{code.hex(4).upper_ascii()}")
     return
   }
 
