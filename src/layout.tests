@@ -266,3 +266,13 @@ test "a pack is placed just as a byte field of its size would be" (stations: Lis
   of_packs = plan(parse(as_packs(text)))
   expect of_packs.size == of_bytes.size and of_packs.tables == of_bytes.tables
 }
+
+test "two kinds of station need two lists, even if they're cabled by turns" {
+  var text = "shared stop 1\nshared clock 4\nshared speed 2\nshared rate 2\n"
+  for at in 0..100 {
+    text.add("station s{at} windows 1\ncommand stop\ncommand clock\n")
+    text.add(if at % 2 == 0 { "command speed\n" } else { "command rate\n" })
+  }
+
+  expect plan(parse(text)).size == 14
+}

@@ -631,3 +631,85 @@ test "names in any script are listed, and a comment may have invisible character
 
     """)
 }
+
+test "stations with the same list share one copy of it" with scenarios {
+  plant = """
+    shared stop 1 = 00
+    shared clock 4 = 12345678
+    shared speed 2 = 01f4
+    shared rate 2 = 0064
+    station a windows 1
+      command stop
+      command clock
+      command speed
+    station b windows 1
+      command stop
+      command clock
+      command rate
+    station c windows 1
+      command stop
+      command clock
+      command speed
+    station d windows 2
+      command stop
+      command clock
+      command rate
+      reading log 7 = a1a2a3a4a5a6a7
+    """
+  expect_report(plant, """
+    Message: 14 bytes (35 with no reuse)
+      stop is sent 2 times, to save windows
+      clock is sent 2 times, to save windows
+
+    Window tables
+      a uses 1 of 1 window
+        maps      offset  size  local
+        commands       7     7      0
+      b uses 1 of 1 window
+        maps      offset  size  local
+        commands       0     7      0
+      c uses 1 of 1 window
+        maps      offset  size  local
+        commands       7     7      0
+      d uses 2 of 2 windows
+        maps      offset  size  local
+        commands       0     7      0
+        readings       7     7      0
+
+    One pass
+      The controller sends
+         0: 00 12 34 56 78 00 64 00 12 34 56 78 01 f4
+      At a
+        takes  stop   at 7   00
+        takes  clock  at 8   12345678
+        takes  speed  at 12  01f4
+      At b
+        takes  stop   at 0  00
+        takes  clock  at 1  12345678
+        takes  rate   at 5  0064
+      At c
+        takes  stop   at 7   00
+        takes  clock  at 8   12345678
+        takes  speed  at 12  01f4
+      At d
+        takes   stop   at 0  00
+        takes   clock  at 1  12345678
+        takes   rate   at 5  0064
+        writes  d/log  at 7  a1a2a3a4a5a6a7  over stop, clock, speed
+      The controller gets back
+         0: 00 12 34 56 78 00 64 a1 a2 a3 a4 a5 a6 a7
+        reads  d/log  at 7  a1a2a3a4a5a6a7
+
+    """)
+  expect_addresses(plant, """
+    kind,name,byte,bit,bits
+    command,stop,0,0,8
+    command,clock,1,0,32
+    command,rate,5,0,16
+    command,stop,7,0,8
+    command,clock,8,0,32
+    command,speed,12,0,16
+    reading,d/log,7,0,56
+
+    """)
+}
