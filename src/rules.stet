@@ -3,9 +3,9 @@ import ./layout { Layout, WindowTable }
 import ./plant { BitField, CommandId, Field, Plant, Station }
 import ./window { Window }
 
-pub spec fn has_no_repeats(ids: [CommandId]) -> Bool {
-  every j in 0..ids.size {
-    every i in 0..j { ids[i] != ids[j] }
+pub spec fn has_no_repeats<T: Exact>(items: [T]) -> Bool {
+  every j in 0..items.size {
+    every i in 0..j { items[i] != items[j] }
   }
 }
 
@@ -293,6 +293,30 @@ pub spec fn listed_readings(stations: [Station]) -> Int {
 // The message's length if it sent these commands, and no reading reused their bytes.
 pub spec fn size_with_readings_apart(plant: Plant, sent: [CommandId]) -> Int {
   command_bytes(plant, sent).size + listed_readings(plant.stations)
+}
+
+// These stations' lists of commands, leaving out any that has the same commands in the same order
+// as an earlier one.
+pub spec fn different_lists(stations: [Station]) -> [[CommandId]] {
+  claim every station in stations { result.has(station.commands) }
+  claim every list in result {
+    any station in stations { station.commands == list }
+  }
+
+  claim has_no_repeats(result)
+
+  last = stations.last() else return []
+  earlier = different_lists(stations[..stations.size - 1])
+  if earlier.has(last.commands) { earlier } else { earlier + [last.commands] }
+}
+
+pub spec fn size_of_lists(plant: Plant, lists: [[CommandId]]) -> Int {
+  lists.sum(list => command_bytes(plant, list).size)
+}
+
+// The message's length if it sent each different list once, and no reading reused their bytes.
+pub spec fn size_by_lists(plant: Plant) -> Int {
+  size_of_lists(plant, different_lists(plant.stations)) + listed_readings(plant.stations)
 }
 
 // The most that's in use at one station, from `first` on: its commands and those of later stations,

@@ -61,6 +61,29 @@ def random_plant(rng, station_count, max_fields, sizes):
     return stations, {field: random_value(rng, rng.choice(sizes)) for field in fields}
 
 
+def plant_of_few_kinds(rng, station_count, sizes):
+    """Like random_plant, but each station takes one of a few overlapping runs of shared commands.
+
+    The odd run is shuffled, and the odd station has a command of its own.
+    """
+    shared = [f"g{i}" for i in range(6)]
+    kinds = [shared[rng.randint(0, 2) : rng.randint(3, 6)] for _ in range(4)]
+    for kind in kinds:
+        if rng.random() < 0.4:
+            kind[1:] = rng.sample(kind[1:], len(kind) - 1)
+
+    stations = []
+    for number in range(station_count):
+        commands = rng.choice(kinds) + [f"s{number}/c"] * (rng.random() < 0.1)
+        readings = [f"s{number}/r"] * (rng.random() < 0.2)
+        windows = fewest_windows(commands, readings) + rng.choice([0, 0, 0, 1])
+        stations.append(Station(f"s{number}", windows, commands, readings))
+
+    taken = [field for s in stations for field in s.commands + s.readings]
+    fields = dict.fromkeys([field for field in shared if field in taken] + taken)
+    return stations, {field: random_value(rng, rng.choice(sizes)) for field in fields}
+
+
 def plant_text(stations, values):
     def declare(kind, field):
         value = values[field]
@@ -207,6 +230,12 @@ def shortest_possible(stations, values):
     return shortest
 
 
+def size_of_lists(stations, values):
+    """Each different list of commands once."""
+    lists = {tuple(s.commands) for s in stations}
+    return sum(len(values[block]) for blocks in lists for block in blocks)
+
+
 def tightest_fit(takes, writes):
     """The least length at which the readings so far are always above the commands still needed."""
     needed_end, tightest = 0, 0
@@ -325,6 +354,9 @@ def check(stations, field_values):
 
     play_controller(check_address_list(text, report, field_values), field_values, sent, message)
 
+    readings_size = sum(len(values[block]) for s in stations for block in s.readings)
+    assert size <= size_of_lists(stations, values) + readings_size
+
     excess = size - shortest_possible(stations, values)
     assert excess >= 0 and size == tightest_fit(takes, writes)
     extra = sum((len(starts) - 1) * len(values[block]) for block, starts in copies.items())
@@ -369,4 +401,6 @@ if __name__ == "__main__":
         check(*plant)
         check_with_spare_windows(*plant)
         check_refusal(rng, *plant)
+    for sizes in [TINY_SIZES, NARROW_BITS, ["4", "4", "12", 1]] * 200:
+        check(*plant_of_few_kinds(rng, station_count=rng.randint(2, 16), sizes=sizes))
     assert len(seen) == 9 and min(seen.values()) >= 100, seen
