@@ -55,6 +55,20 @@ pub fn joined_order(plant: Plant) -> List<CommandId> {
   order
 }
 
+// Says, for each station, whether its windows can reach its commands in an order that has them all.
+pub fn stations_in_reach(plant: Plant, order: [CommandId]) -> List<Bool> {
+  var next = List<CommandId?>.filled(plant.commands.size, none)
+  for at in 1..order.size { next[order[at - 1]] = order[at] }
+  plant.stations.map(station => count_runs(next, station.commands) <= station.command_windows())
+}
+
+// A run takes a window. It goes on for as long as each command is the `next` of the one before it.
+fn count_runs(next: [CommandId?], ids: [CommandId]) -> Int {
+  var runs = ids.size
+  for at in 1..ids.size { runs -= Int(next[ids[at - 1]] == ids[at]) }
+  runs
+}
+
 fn Chains.new(count: Size) -> Chains {
   Chains {
     next: List.filled(count, none),
@@ -69,8 +83,7 @@ fn Chains.join_for(edit self, station: Station) {
   claim @next.size == old @next.size
 
   ids = station.commands
-  var windows = ids.size
-  for at in 1..ids.size { windows -= Int(@next[ids[at - 1]] == ids[at]) }
+  var windows = count_runs(@next, ids)
   for at in 1..ids.size {
     if windows <= station.command_windows() { return }
     windows -= Int(@join(ids[at - 1], ids[at]))

@@ -12,11 +12,13 @@
 // readings never need more than one window.
 //
 // A station that's short of windows may need a shared command stacked again among its own. The
-// planner then also tries orders that have each command once, and keeps the shortest message.
+// planner then also tries orders that have each command once, and then sending each different list
+// once. It keeps the shortest message.
 part proofs/layout
 
-import ./command_order { declared_order, joined_order }
+import ./command_order { declared_order, joined_order, stations_in_reach }
 import ./command_stack { CommandStack }
+import ./list_copies { ListCopies }
 import ./plant { CommandId, Plant, Station, size_without_reuse_is_listed, total_size }
 import ./proofs/slots { selected_is_delivered, still_selects }
 import ./rules {
@@ -113,11 +115,19 @@ fn place_commands(plant: Plant) -> Layout {
     has_no_repeats(result.commands) and result.size == peak_need(plant, 0)
   }
 
-  stacked = stack_commands(plant)
-  if not sends_any_again(plant, stacked.commands) { return stacked }
+  var best = stack_commands(plant)
+  if not sends_any_again(plant, best.commands) { return best }
 
-  joined = place_in_order(plant, joined_order(plant), stacked.size) else stacked
-  place_in_order(plant, declared_order(plant), joined.size) else joined
+  // The earlier layout wins a tie. Commissioned plants rely on their offsets, so a new kind of
+  // layout has to be tried last.
+  try_without_copies(plant, joined_order(plant), edit best)
+  try_without_copies(plant, declared_order(plant), edit best)
+  place_in_order(plant, [], best.size) else best
+}
+
+fn try_without_copies(plant: Plant, order: [CommandId], edit best: Layout) {
+  if stations_in_reach(plant, order).has(false) { return }
+  if place_in_order(plant, order, best.size) is some(shorter) { best = shorter }
 }
 
 fn sends_any_again(plant: Plant, sent: [CommandId]) -> Bool {
@@ -189,8 +199,8 @@ fn stack_commands(plant: Plant) -> Layout {
   Layout { size, commands: stack.ids, tables }
 }
 
-// Sends just the commands in `order`. Returns none if a station's windows can't reach its own
-// there, or if the message wouldn't be shorter than `size_to_beat`.
+// Sends the commands in `order`, and then a copy of each list that a station's windows can't reach
+// there. Returns none if the message wouldn't be shorter than `size_to_beat`.
 fn place_in_order(plant: Plant, order: [CommandId], size_to_beat: Int) -> Layout? {
   proved require all_exist(order, plant.commands.size), 0 <= size_to_beat
   claim never panics
@@ -201,7 +211,7 @@ fn place_in_order(plant: Plant, order: [CommandId], size_to_beat: Int) -> Layout
 
   proof size_without_reuse_is_listed(plant)
   stack = try CommandStack.of(plant, order, size_to_beat)
-  var size = stack.size(), needed_end = 0
+  var sent = ListCopies.after(stack), size = stack.size(), needed_end = 0
   var tables = List.filled(plant.stations.size, WindowTable { commands: [], readings: none })
   var readings_size = all_readings_size(plant.stations)
   for at, station in reverse plant.stations {
@@ -215,8 +225,10 @@ fn place_in_order(plant: Plant, order: [CommandId], size_to_beat: Int) -> Layout
     // The stations that are done read below the place where their readings will start.
     invariant every i in at..tables.size { leaves_room(tables[i], plant.stations, i, size) }
 
-    windows = try stack.find_windows(plant, station.commands)
-    if windows.size > station.command_windows() { return none }
+    windows: List<Window> = match stack.find_windows(plant, station.commands) {
+      some(found) if found.size <= station.command_windows() => found
+      else => [try sent.window_for(plant, station.commands, size_to_beat)]
+    }
 
     // The readings so far go above every command that this station or a later one takes.
     for window in windows { needed_end = max(needed_end, window.end()) }
@@ -226,7 +238,7 @@ fn place_in_order(plant: Plant, order: [CommandId], size_to_beat: Int) -> Layout
     tables[at].commands = windows
   }
 
-  Layout { size, commands: stack.ids, tables }
+  Layout { size, commands: sent.ids, tables }
 }
 
 fn all_readings_size(stations: [Station]) -> Int {
