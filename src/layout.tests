@@ -276,3 +276,15 @@ test "two kinds of station need two lists, even if they're cabled by turns" {
 
   expect plan(parse(text)).size == 14
 }
+
+test "one odd station doesn't undo the sharing of the others" {
+  var text = ""
+  for number in 0..119 { text.add("shared g{number} 2\n") }
+  for at in 0..100 {
+    text.add("station s{at} windows 1\n")
+    for number in at..at + 20 { text.add("command g{number}\n") }
+  }
+
+  expect plan(parse(text)).size == 238
+  expect plan(parse(text + "station odd windows 1\ncommand g1\ncommand g0")).size == 242
+}

@@ -713,3 +713,73 @@ test "stations with the same list share one copy of it" with scenarios {
 
     """)
 }
+
+test "a station that can't reach the declared order gets a copy for itself" with scenarios {
+  plant = """
+    shared g0 2 = 1011
+    shared g1 2 = 2021
+    shared g2 2 = 3031
+    shared g3 2 = 4041
+    shared g4 2 = 5051
+    station odd windows 1
+      command g3
+      command g1
+    station a windows 2
+      command g0
+      command g1
+      command g2
+      reading level 4 = c1c2c3c4
+    station b windows 1
+      command g1
+      command g2
+      command g3
+    station c windows 1
+      command g2
+      command g3
+      command g4
+    """
+  expect_report(plant, """
+    Message: 14 bytes (26 with no reuse)
+      g1 is sent 2 times, to save windows
+      g3 is sent 2 times, to save windows
+
+    Window tables
+      odd uses 1 of 1 window
+        maps      offset  size  local
+        commands      10     4      0
+      a uses 2 of 2 windows
+        maps      offset  size  local
+        commands       0     6      0
+        readings      10     4      0
+      b uses 1 of 1 window
+        maps      offset  size  local
+        commands       2     6      0
+      c uses 1 of 1 window
+        maps      offset  size  local
+        commands       4     6      0
+
+    One pass
+      The controller sends
+         0: 10 11 20 21 30 31 40 41 50 51 40 41 20 21
+      At odd
+        takes  g3  at 10  4041
+        takes  g1  at 12  2021
+      At a
+        takes   g0       at 0   1011
+        takes   g1       at 2   2021
+        takes   g2       at 4   3031
+        writes  a/level  at 10  c1c2c3c4  over g3, g1
+      At b
+        takes  g1  at 2  2021
+        takes  g2  at 4  3031
+        takes  g3  at 6  4041
+      At c
+        takes  g2  at 4  3031
+        takes  g3  at 6  4041
+        takes  g4  at 8  5051
+      The controller gets back
+         0: 10 11 20 21 30 31 40 41 50 51 c1 c2 c3 c4
+        reads  a/level  at 10  c1c2c3c4
+
+    """)
+}
