@@ -24,7 +24,7 @@ import ./proofs/slots { selected_is_delivered, still_selects }
 import ./rules {
   all_exist, command_bytes, delivers, fewest_windows, has_ample_windows, has_no_repeats, has_room,
   is_needed, is_safe, listed_commands, listed_readings, needed_commands, peak_need, peak_use,
-  reading_bytes, readings_descend, selects, selects_all, size_by_lists, size_of,
+  reading_bytes, readings_descend, selects, selects_all, size_by_lists, size_of, size_with_copies,
   size_with_readings_apart, spares_commands, spares_readings, windows_used,
 }
 import ./window { Window }
@@ -72,6 +72,11 @@ pub fn plan(plant: Plant) -> Layout {
 
   // However the stations are ordered, those with the same list don't need a copy each.
   claim if succeeds { result.size <= size_by_lists(plant) }
+
+  // A station that can't reach the declared order costs one copy of its list, and no more.
+  claim if succeeds {
+    result.size <= size_with_copies(plant, declared_order(plant))
+  }
 
   // With ample windows, no command is sent twice, and the message has no byte to spare.
   claim if succeeds and has_ample_windows(plant) {

@@ -319,6 +319,33 @@ pub spec fn size_by_lists(plant: Plant) -> Int {
   size_of_lists(plant, different_lists(plant.stations)) + listed_readings(plant.stations)
 }
 
+pub spec fn are_neighbors(order: [CommandId], id: CommandId, next: CommandId) -> Bool {
+  any at in 1..order.size { order[at - 1] == id and order[at] == next }
+}
+
+// How many windows it takes to reach these commands in an order that has each of them once. A new
+// one starts wherever two that follow each other on the list don't in the order.
+pub spec fn windows_needed(order: [CommandId], ids: [CommandId]) -> Int {
+  range_list(0, ids.size)
+    .count(i => not (0 < i < ids.size and are_neighbors(order, ids[i - 1], ids[i])))
+}
+
+pub spec fn can_reach(order: [CommandId], station: Station) -> Bool {
+  (every id in station.commands { order.has(id) })
+    and windows_needed(order, station.commands) + min(station.readings.size, 1)
+      <= station.max_windows
+}
+
+// Each different list that some station has, and can't reach in this order.
+pub spec fn lists_out_of_reach(plant: Plant, order: [CommandId]) -> [[CommandId]] {
+  different_lists(plant.stations.filter(station => not can_reach(order, station)))
+}
+
+// The message's length if it sent the order and then those lists, and no reading reused any bytes.
+pub spec fn size_with_copies(plant: Plant, order: [CommandId]) -> Int {
+  size_with_readings_apart(plant, order) + size_of_lists(plant, lists_out_of_reach(plant, order))
+}
+
 // The most that's in use at one station, from `first` on: its commands and those of later stations,
 // and its readings and those of earlier ones.
 pub spec fn peak_use(plant: Plant, first: Int) -> Int {

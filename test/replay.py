@@ -236,6 +236,25 @@ def size_of_lists(stations, values):
     return sum(len(values[block]) for blocks in lists for block in blocks)
 
 
+def declared_order(stations, field_values):
+    """A pack comes where its latest field is declared. In a tie, a lone field comes first."""
+    line = {field: at for at, field in enumerate(sorted(field_values, key=lambda f: "/" in f))}
+    blocks = dict.fromkeys(block for s in stations for block in s.commands)
+    return sorted(blocks, key=lambda block: (max(map(line.get, block)), len(block) > 1))
+
+
+def out_of_reach(stations, order):
+    """The stations whose windows can't reach their commands in this order."""
+    slot = {block: at for at, block in enumerate(order)}
+
+    def windows_needed(station):
+        slots = [slot[block] for block in station.commands]
+        joins = sum(low + 1 == high for low, high in zip(slots, slots[1:]))
+        return len(slots) - joins + bool(station.readings)
+
+    return [s for s in stations if windows_needed(s) > s.max_windows]
+
+
 def tightest_fit(takes, writes):
     """The least length at which the readings so far are always above the commands still needed."""
     needed_end, tightest = 0, 0
@@ -356,6 +375,10 @@ def check(stations, field_values):
 
     readings_size = sum(len(values[block]) for s in stations for block in s.readings)
     assert size <= size_of_lists(stations, values) + readings_size
+    order = declared_order(stations, field_values)
+    odd_ones = out_of_reach(stations, order)
+    each_once = sum(len(values[block]) for block in order)
+    assert size <= each_once + size_of_lists(odd_ones, values) + readings_size
 
     excess = size - shortest_possible(stations, values)
     assert excess >= 0 and size == tightest_fit(takes, writes)
