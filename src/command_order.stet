@@ -55,8 +55,24 @@ pub fn joined_order(plant: Plant) -> List<CommandId> {
   order
 }
 
+pub fn suits_all(plant: Plant, order: [CommandId]) -> Bool {
+  not stations_in_reach(plant, order).has(false)
+}
+
+// Keeps the commands of the stations that can reach theirs in this order. The other stations get
+// copies, so a command that only they take would be sent here for nobody.
+pub fn part_in_reach(plant: Plant, order: [CommandId]) -> List<CommandId> {
+  var is_taken = List.filled(plant.commands.size, false)
+  for at, is_in_reach in stations_in_reach(plant, order) {
+    if not is_in_reach { continue }
+    for id in plant.stations[at].commands { is_taken[id] = true }
+  }
+
+  order.filter(id => is_taken[id])
+}
+
 // Says, for each station, whether its windows can reach its commands in an order that has them all.
-pub fn stations_in_reach(plant: Plant, order: [CommandId]) -> List<Bool> {
+fn stations_in_reach(plant: Plant, order: [CommandId]) -> List<Bool> {
   var next = List<CommandId?>.filled(plant.commands.size, none)
   for at in 1..order.size { next[order[at - 1]] = order[at] }
   plant.stations.map(station => count_runs(next, station.commands) <= station.command_windows())

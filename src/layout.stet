@@ -12,11 +12,14 @@
 // readings never need more than one window.
 //
 // A station that's short of windows may need a shared command stacked again among its own. The
-// planner then also tries orders that have each command once, and then sending each different list
-// once. It keeps the shortest message.
+// planner then also tries these, and keeps the shortest message:
+//
+// - two orders that have each command once, if they suit every station
+// - each different list of commands once
+// - the declared order, and then once more each list that a station can't reach there
 part proofs/layout
 
-import ./command_order { declared_order, joined_order, stations_in_reach }
+import ./command_order { declared_order, joined_order, part_in_reach, suits_all }
 import ./command_stack { CommandStack }
 import ./list_copies { ListCopies }
 import ./plant { CommandId, Plant, Station, size_without_reuse_is_listed, total_size }
@@ -125,13 +128,16 @@ fn place_commands(plant: Plant) -> Layout {
 
   // The earlier layout wins a tie. Commissioned plants rely on their offsets, so a new kind of
   // layout has to be tried last.
-  try_without_copies(plant, joined_order(plant), edit best)
-  try_without_copies(plant, declared_order(plant), edit best)
-  place_in_order(plant, [], best.size) else best
+  joined = joined_order(plant)
+  declared = declared_order(plant)
+  if suits_all(plant, joined) { try_order(plant, joined, edit best) }
+  if suits_all(plant, declared) { try_order(plant, declared, edit best) }
+  try_order(plant, [], edit best)
+  try_order(plant, part_in_reach(plant, declared), edit best)
+  best
 }
 
-fn try_without_copies(plant: Plant, order: [CommandId], edit best: Layout) {
-  if stations_in_reach(plant, order).has(false) { return }
+fn try_order(plant: Plant, order: [CommandId], edit best: Layout) {
   if place_in_order(plant, order, best.size) is some(shorter) { best = shorter }
 }
 

@@ -288,3 +288,25 @@ test "one odd station doesn't undo the sharing of the others" {
   expect plan(parse(text)).size == 238
   expect plan(parse(text + "station odd windows 1\ncommand g1\ncommand g0")).size == 242
 }
+
+test "a command that only an odd station takes is just sent in that station's copy" {
+  plant = parse("""
+    shared a 1
+    shared b 1
+    shared c 1
+    shared d 1
+    station odd windows 1
+      command c
+      command own 9
+      command a
+    station p windows 1
+      command a
+      command b
+      command c
+    station q windows 1
+      command b
+      command c
+      command d
+    """)
+  expect plan(plant).commands.map(id => plant.commands[id].name).join(" ") == "a b c d c odd/own a"
+}

@@ -383,10 +383,17 @@ def check(stations, field_values):
     excess = size - shortest_possible(stations, values)
     assert excess >= 0 and size == tightest_fit(takes, writes)
     extra = sum((len(starts) - 1) * len(values[block]) for block, starts in copies.items())
-    if extra:
+    assert size <= each_once + extra + readings_size
+
+    # Only copies make the stacks too long. The declared order can also hold on to used-up bytes.
+    odd_names = {s.name for s in odd_ones}
+    in_reach = {block for s in stations if s.name not in odd_names for block in s.commands}
+    shared_part = [block for block in order if block in in_reach]
+    sent_blocks = [label[0] for label in dict.fromkeys(sent_labels) if label]
+    if odd_ones and shared_part and sent_blocks[: len(shared_part)] == shared_part:
+        seen["the declared order with copies"] += 1
+    elif extra:
         assert excess <= extra
-    else:
-        assert size <= sum(map(len, values.values()))
     return excess
 
 
@@ -426,4 +433,4 @@ if __name__ == "__main__":
         check_refusal(rng, *plant)
     for sizes in [TINY_SIZES, NARROW_BITS, ["4", "4", "12", 1]] * 200:
         check(*plant_of_few_kinds(rng, station_count=rng.randint(2, 16), sizes=sizes))
-    assert len(seen) == 9 and min(seen.values()) >= 100, seen
+    assert len(seen) == 10 and min(seen.values()) >= 100, seen
