@@ -1,7 +1,11 @@
 // Proposes orders in which each command could be sent just once. They're only proposals, and the
 // planner sees whether every station's windows can reach them.
 import ./plant { CommandId, Plant, Station }
-import ./rules { all_exist }
+import ./proofs/bounds { part_is_no_worse }
+import ./rules {
+  all_exist, are_neighbors, can_reach, has_no_repeats, is_command_list, is_declared_order,
+  is_needed, size_with_copies, windows_needed,
+}
 
 // Each command starts as a chain of its own.
 type Chains {
@@ -20,15 +24,33 @@ type Chains {
 pub fn declared_order(plant: Plant) -> List<CommandId> {
   claim never panics
   claim terminates
-  claim all_exist(result, plant.commands.size)
+  claim all_exist(result, plant.commands.size) and is_declared_order(plant, result)
 
   var is_listed = List.filled(plant.commands.size, false)
-  for station in plant.stations {
-    for id in station.commands { is_listed[id] = true }
+  for at, station in plant.stations {
+    invariant is_listed.size == plant.commands.size and every id, is_set in is_listed {
+      is_set == any earlier in 0..at {
+        any listed in plant.stations[earlier].commands { listed == id }
+      }
+    }
+
+    spec before = is_listed
+    for done, id in station.commands {
+      invariant is_listed.size == before.size and every other, is_set in is_listed {
+        is_set == (before[other] or any listed in station.commands[..done] { listed == other })
+      }
+
+      is_listed[id] = true
+    }
   }
 
   var order = List.filled_by(plant.commands.size, id => CommandId(id))
   order.retain(id => is_listed[id])
+  prove every id: CommandId { order.has(id) == is_needed(plant, 0, id) }
+  prove every j in 0..order.size {
+    every i in 0..j { order[i] < order[j] }
+  }
+
   order.sort_by_int(id => plant.members(id).max() else id)
   order
 }
@@ -56,23 +78,38 @@ pub fn joined_order(plant: Plant) -> List<CommandId> {
 }
 
 pub fn suits_all(plant: Plant, order: [CommandId]) -> Bool {
+  proved require all_exist(order, plant.commands.size)
+
   not stations_in_reach(plant, order).has(false)
 }
 
 // Keeps the commands of the stations that can reach theirs in this order. The other stations get
 // copies, so a command that only they take would be sent here for nobody.
 pub fn part_in_reach(plant: Plant, order: [CommandId]) -> List<CommandId> {
+  proved require is_command_list(order, plant.commands.size)
+  claim is_command_list(result, plant.commands.size)
+  claim size_with_copies(plant, result) <= size_with_copies(plant, order)
+
   var is_taken = List.filled(plant.commands.size, false)
   for at, is_in_reach in stations_in_reach(plant, order) {
     if not is_in_reach { continue }
     for id in plant.stations[at].commands { is_taken[id] = true }
   }
 
+  proof part_is_no_worse(plant, order, id => id < is_taken.size and is_taken[id])
   order.filter(id => is_taken[id])
 }
 
 // Says, for each station, whether its windows can reach its commands in an order that has them all.
 fn stations_in_reach(plant: Plant, order: [CommandId]) -> List<Bool> {
+  proved require all_exist(order, plant.commands.size)
+  claim result.size == plant.stations.size
+  claim if has_no_repeats(order) {
+    every at, station in plant.stations {
+      if can_reach(order, station) { result[at] }
+    }
+  }
+
   var next = List<CommandId?>.filled(plant.commands.size, none)
   for at in 1..order.size { next[order[at - 1]] = order[at] }
   plant.stations.map(station => count_runs(next, station.commands) <= station.command_windows())
@@ -80,8 +117,21 @@ fn stations_in_reach(plant: Plant, order: [CommandId]) -> List<Bool> {
 
 // A run takes a window. It goes on for as long as each command is the `next` of the one before it.
 fn count_runs(next: [CommandId?], ids: [CommandId]) -> Int {
+  proved require all_exist(ids, next.size)
+  claim result
+    == range_list(0, ids.size).count(i => not (0 < i < ids.size and next[ids[i - 1]] == ids[i]))
+
   var runs = ids.size
-  for at in 1..ids.size { runs -= Int(next[ids[at - 1]] == ids[at]) }
+  for at in 1..ids.size {
+    invariant ids.size == 0
+      or runs
+        == ids.size
+          - at
+          + range_list(0, at).count(i => not (0 < i < ids.size and next[ids[i - 1]] == ids[i]))
+
+    runs -= Int(next[ids[at - 1]] == ids[at])
+  }
+
   runs
 }
 

@@ -9,7 +9,7 @@ import ./plant { CommandId, Plant }
 import ./proofs/slots { bytes_of_run, still_selects, window_onto_run }
 import ./rules {
   all_exist, command_bytes, covers_whole_slots, has_no_repeats, selects, slots_hold, slots_under,
-  windows_to_share,
+  starts_window, windows_needed, windows_to_share,
 }
 import ./window { Window }
 
@@ -60,6 +60,9 @@ pub fn CommandStack.of(plant: Plant, ids: [CommandId], limit: Int) -> CommandSta
     stack.has_true_offsets(plant) and stack.ids == ids and stack.bytes(plant).size < limit
   }
 
+  claim if result is some(stack) and has_no_repeats(ids) { stack.is_indexed() }
+  claim if result is none { limit <= command_bytes(plant, ids).size }
+
   var stack = CommandStack.new()
   if limit <= 0 { return none }
   for id in ids {
@@ -81,9 +84,21 @@ pub fn CommandStack.size(self) -> Int {
 pub fn CommandStack.find_windows(self, plant: Plant, wanted: [CommandId]) -> List<Window>? {
   proved require @has_true_offsets(plant)
   claim if result is some(windows) { selects(plant, @ids, windows, wanted) }
+  claim if wanted.is_empty() { result is some(windows) and windows.is_empty() }
+
+  // If no command is in the stack twice, it finds the fewest windows that will do.
+  claim if @is_indexed() and wanted.all(id => @ids.has(id)) {
+    result is some(windows) and windows.size <= windows_needed(@ids, wanted)
+  }
 
   var windows = List<Window>(), start = 0
   while start < wanted.size {
+    invariant 0 <= start <= wanted.size and selects(plant, @ids, windows, wanted[..start])
+    invariant if @is_indexed() {
+      windows.size <= range_list(0, start).count(i => starts_window(@ids, wanted, i))
+        and (start == wanted.size or starts_window(@ids, wanted, start))
+    }
+
     found = @find_copy(wanted[start..])
     if found.count == 0 { return none }
     window = @window_onto(plant, found)

@@ -23,11 +23,15 @@ import ./command_order { declared_order, joined_order, part_in_reach, suits_all 
 import ./command_stack { CommandStack }
 import ./list_copies { ListCopies }
 import ./plant { CommandId, Plant, Station, size_without_reuse_is_listed, total_size }
+import ./proofs/bounds {
+  each_once_is_least, empty_order_sends_lists, one_more_copy, same_order, some_lists,
+}
 import ./proofs/slots { selected_is_delivered, still_selects }
 import ./rules {
-  all_exist, command_bytes, delivers, fewest_windows, has_ample_windows, has_no_repeats, has_room,
-  is_needed, is_safe, listed_commands, listed_readings, needed_commands, peak_need, peak_use,
-  reading_bytes, readings_descend, selects, selects_all, size_by_lists, size_of, size_with_copies,
+  all_exist, can_reach, lists_out_of_reach, size_of_lists, command_bytes, delivers, fewest_windows,
+  has_ample_windows, has_no_repeats, has_room, is_declared_order, is_needed, is_safe,
+  listed_commands, listed_readings, needed_commands, peak_need, peak_use, reading_bytes,
+  readings_descend, selects, selects_all, size_by_lists, size_of, size_with_copies,
   size_with_readings_apart, spares_commands, spares_readings, windows_used,
 }
 import ./window { Window }
@@ -78,7 +82,9 @@ pub fn plan(plant: Plant) -> Layout {
 
   // A station that can't reach the declared order costs one copy of its list, and no more.
   claim if succeeds {
-    result.size <= size_with_copies(plant, declared_order(plant))
+    every order: [CommandId] {
+      if is_declared_order(plant, order) { result.size <= size_with_copies(plant, order) }
+    }
   }
 
   // With ample windows, no command is sent twice, and the message has no byte to spare.
@@ -119,12 +125,20 @@ fn place_commands(plant: Plant) -> Layout {
   claim never panics
   claim terminates
   claim awaits_readings(plant, result) and result.size <= peak_use(plant, 0)
+  claim result.size <= size_by_lists(plant)
+  claim every order: [CommandId] {
+    if is_declared_order(plant, order) { result.size <= size_with_copies(plant, order) }
+  }
+
   claim if has_ample_windows(plant) {
     has_no_repeats(result.commands) and result.size == peak_need(plant, 0)
   }
 
   var best = stack_commands(plant)
-  if not sends_any_again(plant, best.commands) { return best }
+  if not sends_any_again(plant, best.commands) {
+    proof each_once_is_least(plant, best.commands)
+    return best
+  }
 
   // The earlier layout wins a tie. Commissioned plants rely on their offsets, so a new kind of
   // layout has to be tried last.
@@ -133,17 +147,29 @@ fn place_commands(plant: Plant) -> Layout {
   if suits_all(plant, joined) { try_order(plant, joined, edit best) }
   if suits_all(plant, declared) { try_order(plant, declared, edit best) }
   try_order(plant, [], edit best)
+  proof empty_order_sends_lists(plant)
   try_order(plant, part_in_reach(plant, declared), edit best)
+  prove every order: [CommandId] {
+    if is_declared_order(plant, order) { order == declared }
+  } by {
+    same_order(plant, order, declared)
+  }
+
   best
 }
 
 fn try_order(plant: Plant, order: [CommandId], edit best: Layout) {
+  proved require every station in plant.stations { station.max_windows >= fewest_windows(station) }
+  proved require all_exist(order, plant.commands.size), awaits_readings(plant, best)
+  claim awaits_readings(plant, best) and (best == old best or best.size < old best.size)
+  claim if has_no_repeats(order) { best.size <= size_with_copies(plant, order) }
+
   if place_in_order(plant, order, best.size) is some(shorter) { best = shorter }
 }
 
 fn sends_any_again(plant: Plant, sent: [CommandId]) -> Bool {
   proved require all_exist(sent, plant.commands.size)
-  claim if has_no_repeats(sent) { not result }
+  claim result == not has_no_repeats(sent)
 
   var is_sent = List.filled(plant.commands.size, false)
   for id in sent {
@@ -163,6 +189,8 @@ fn stack_commands(plant: Plant) -> Layout {
   claim if has_ample_windows(plant) {
     has_no_repeats(result.commands) and result.size == peak_need(plant, 0)
   }
+
+  claim every id in result.commands { is_needed(plant, 0, id) }
 
   var stack = CommandStack.new(), size = 0
   var tables = List.filled(plant.stations.size, WindowTable { commands: [], readings: none })
@@ -213,6 +241,7 @@ fn stack_commands(plant: Plant) -> Layout {
 // Sends the commands in `order`, and then a copy of each list that a station's windows can't reach
 // there. Returns none if the message wouldn't be shorter than `size_to_beat`.
 fn place_in_order(plant: Plant, order: [CommandId], size_to_beat: Int) -> Layout? {
+  proved require every station in plant.stations { station.max_windows >= fewest_windows(station) }
   proved require all_exist(order, plant.commands.size), 0 <= size_to_beat
   claim never panics
   claim terminates
@@ -220,33 +249,74 @@ fn place_in_order(plant: Plant, order: [CommandId], size_to_beat: Int) -> Layout
     awaits_readings(plant, layout) and layout.size < size_to_beat
   }
 
+  // It only gives up if the size to beat is within the bound already.
+  spec bound = size_with_copies(plant, order)
+  spec is_once = has_no_repeats(order)
+  claim if is_once { (result?.size else size_to_beat) <= bound }
+
   proof size_without_reuse_is_listed(plant)
+  proof some_lists(plant, [], lists_out_of_reach(plant, order))
   stack = try CommandStack.of(plant, order, size_to_beat)
-  var sent = ListCopies.after(stack), size = stack.size(), needed_end = 0
+  var sent = ListCopies.after(order, stack.size()), size = stack.size(), needed_end = 0
   var tables = List.filled(plant.stations.size, WindowTable { commands: [], readings: none })
   var readings_size = all_readings_size(plant.stations)
   for at, station in reverse plant.stations {
     invariant readings_size == listed_readings(plant.stations[..at])
-    invariant 0 <= needed_end <= stack.size() <= size < size_to_beat
-    invariant size <= size_with_readings_apart(plant, stack.ids)
+    invariant sent.is_sound(plant) and order.is_prefix_of(sent.ids)
+    invariant 0 <= needed_end <= sent.size <= size < size_to_beat
+    invariant size <= size_with_readings_apart(plant, sent.ids)
     invariant at == plant.stations.size or listed_readings(plant.stations) <= size
     invariant tables.size == plant.stations.size
       and every table in tables { table.readings is none }
+    invariant every i in at..tables.size {
+      selects(plant, sent.ids, tables[i].commands, plant.stations[i].commands)
+    }
 
     // The stations that are done read below the place where their readings will start.
     invariant every i in at..tables.size { leaves_room(tables[i], plant.stations, i, size) }
 
+    // A list is only copied if it's out of a station's reach.
+    invariant sent.size == stack.size() + size_of_lists(plant, sent.lists())
+    invariant if is_once {
+      every list in sent.lists() { lists_out_of_reach(plant, order).has(list) }
+    }
+
+    invariant if is_once { size_with_readings_apart(plant, sent.ids) <= bound }
+
+    proof sizes_at_station(plant, at)
+    prove if is_once and not can_reach(order, station) {
+      lists_out_of_reach(plant, order).has(station.commands)
+        and (sent.lists().has(station.commands)
+          or size_with_readings_apart(plant, sent.ids) + command_bytes(plant, station.commands).size
+            <= bound)
+    } by {
+      one_more_copy(plant, order, sent.lists(), at)
+    }
+
+    spec earlier = sent.ids
     windows: List<Window> = match stack.find_windows(plant, station.commands) {
-      some(found) if found.size <= station.command_windows() => found
+      some(found) if found.size <= station.command_windows() => {
+        proof still_selects(plant, order, sent.ids, found, station.commands)
+        found
+      }
       else => [try sent.window_for(plant, station.commands, size_to_beat)]
     }
 
+    prove every i in at + 1..tables.size {
+      selects(plant, sent.ids, tables[i].commands, plant.stations[i].commands)
+    } by {
+      still_selects(plant, earlier, sent.ids, tables[i].commands, plant.stations[i].commands)
+    }
+
     // The readings so far go above every command that this station or a later one takes.
+    prove windows.size <= station.command_windows()
     for window in windows { needed_end = max(needed_end, window.end()) }
+    prove every window in windows { window.end() <= needed_end }
     if readings_size >= size_to_beat - needed_end { return none }
     size = max(size, needed_end + readings_size)
     readings_size -= total_size(station.readings)
     tables[at].commands = windows
+    prove leaves_room(tables[at], plant.stations, at, size)
   }
 
   Layout { size, commands: sent.ids, tables }

@@ -319,15 +319,39 @@ pub spec fn size_by_lists(plant: Plant) -> Int {
   size_of_lists(plant, different_lists(plant.stations)) + listed_readings(plant.stations)
 }
 
+// Where a command is declared. For a pack, that's where the latest-declared of its fields is.
+pub spec fn declared_at(plant: Plant, id: CommandId) -> Int {
+  members_of(plant.packs, id).max() else id
+}
+
+// Ties go by id, so a bit field by itself comes first, and then the packs as they're first taken.
+pub spec fn is_in_declared_order(plant: Plant, ids: [CommandId]) -> Bool {
+  every j in 0..ids.size {
+    every i in 0..j {
+      declared_at(plant, ids[i]) < declared_at(plant, ids[j])
+        or (declared_at(plant, ids[i]) == declared_at(plant, ids[j]) and ids[i] < ids[j])
+    }
+  }
+}
+
+// Whether this has each command that a station takes, once, in the order of their declarations.
+pub spec fn is_declared_order(plant: Plant, order: [CommandId]) -> Bool {
+  is_in_declared_order(plant, order)
+    and every id: CommandId { order.has(id) == is_needed(plant, 0, id) }
+}
+
 pub spec fn are_neighbors(order: [CommandId], id: CommandId, next: CommandId) -> Bool {
   any at in 1..order.size { order[at - 1] == id and order[at] == next }
 }
 
-// How many windows it takes to reach these commands in an order that has each of them once. A new
-// one starts wherever two that follow each other on the list don't in the order.
+// Whether this command on a list isn't right after the one before it in the order.
+pub spec fn starts_window(order: [CommandId], ids: [CommandId], at: Int) -> Bool {
+  not (0 < at < ids.size and are_neighbors(order, ids[at - 1], ids[at]))
+}
+
+// How many windows it takes to reach these commands in an order that has each of them once.
 pub spec fn windows_needed(order: [CommandId], ids: [CommandId]) -> Int {
-  range_list(0, ids.size)
-    .count(i => not (0 < i < ids.size and are_neighbors(order, ids[i - 1], ids[i])))
+  range_list(0, ids.size).count(at => starts_window(order, ids, at))
 }
 
 pub spec fn can_reach(order: [CommandId], station: Station) -> Bool {
