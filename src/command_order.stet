@@ -1,10 +1,10 @@
-// Proposes orders in which each command could be sent just once. They're only proposals, and the
-// planner sees whether every station's windows can reach them.
+// Proposes orders in which each command could be sent just once, and says which stations' windows
+// can reach them. They're only proposals, and the planner finds the windows for itself.
 import ./plant { CommandId, Plant, Station }
 import ./proofs/bounds { part_is_no_worse }
 import ./rules {
-  all_exist, are_neighbors, can_reach, has_no_repeats, is_command_list, is_declared_order,
-  is_needed, size_with_copies, windows_needed,
+  all_exist, can_reach, has_no_repeats, is_command_list, is_declared_order, is_needed,
+  size_with_copies,
 }
 
 // Each command starts as a chain of its own.
@@ -118,21 +118,21 @@ fn stations_in_reach(plant: Plant, order: [CommandId]) -> List<Bool> {
 // A run takes a window. It goes on for as long as each command is the `next` of the one before it.
 fn count_runs(next: [CommandId?], ids: [CommandId]) -> Int {
   proved require all_exist(ids, next.size)
-  claim result
-    == range_list(0, ids.size).count(i => not (0 < i < ids.size and next[ids[i - 1]] == ids[i]))
+  claim result == runs_before(next, ids, ids.size)
 
   var runs = ids.size
   for at in 1..ids.size {
-    invariant ids.size == 0
-      or runs
-        == ids.size
-          - at
-          + range_list(0, at).count(i => not (0 < i < ids.size and next[ids[i - 1]] == ids[i]))
+    invariant ids.size == 0 or runs == runs_before(next, ids, at) + ids.size - at
 
     runs -= Int(next[ids[at - 1]] == ids[at])
   }
 
   runs
+}
+
+spec fn runs_before(next: [CommandId?], ids: [CommandId], end: Int) -> Int {
+  range_list(0, end)
+    .count(i => not (0 < i < ids.size and ids[i - 1] < next.size and next[ids[i - 1]] == ids[i]))
 }
 
 fn Chains.new(count: Size) -> Chains {

@@ -93,7 +93,6 @@ pub fn CommandStack.find_windows(self, plant: Plant, wanted: [CommandId]) -> Lis
 
   var windows = List<Window>(), start = 0
   while start < wanted.size {
-    invariant 0 <= start <= wanted.size and selects(plant, @ids, windows, wanted[..start])
     invariant if @is_indexed() {
       windows.size <= range_list(0, start).count(i => starts_window(@ids, wanted, i))
         and (start == wanted.size or starts_window(@ids, wanted, start))

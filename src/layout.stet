@@ -23,16 +23,14 @@ import ./command_order { declared_order, joined_order, part_in_reach, suits_all 
 import ./command_stack { CommandStack }
 import ./list_copies { ListCopies }
 import ./plant { CommandId, Plant, Station, size_without_reuse_is_listed, total_size }
-import ./proofs/bounds {
-  each_once_is_least, empty_order_sends_lists, one_more_copy, same_order, some_lists,
-}
+import ./proofs/bounds { each_once_is_least, empty_order_sends_lists, one_more_copy, same_order }
 import ./proofs/slots { selected_is_delivered, still_selects }
 import ./rules {
-  all_exist, can_reach, lists_out_of_reach, size_of_lists, command_bytes, delivers, fewest_windows,
-  has_ample_windows, has_no_repeats, has_room, is_declared_order, is_needed, is_safe,
-  listed_commands, listed_readings, needed_commands, peak_need, peak_use, reading_bytes,
-  readings_descend, selects, selects_all, size_by_lists, size_of, size_with_copies,
-  size_with_readings_apart, spares_commands, spares_readings, windows_used,
+  all_exist, command_bytes, delivers, fewest_windows, has_ample_windows, has_no_repeats, has_room,
+  is_declared_order, is_needed, is_safe, listed_commands, listed_readings, lists_out_of_reach,
+  needed_commands, peak_need, peak_use, reading_bytes, readings_descend, selects, selects_all,
+  size_by_lists, size_of, size_of_lists, size_with_copies, size_with_readings_apart,
+  spares_commands, spares_readings, windows_used,
 }
 import ./window { Window }
 
@@ -255,7 +253,6 @@ fn place_in_order(plant: Plant, order: [CommandId], size_to_beat: Int) -> Layout
   claim if is_once { (result?.size else size_to_beat) <= bound }
 
   proof size_without_reuse_is_listed(plant)
-  proof some_lists(plant, [], lists_out_of_reach(plant, order))
   stack = try CommandStack.of(plant, order, size_to_beat)
   var sent = ListCopies.after(order, stack.size()), size = stack.size(), needed_end = 0
   var tables = List.filled(plant.stations.size, WindowTable { commands: [], readings: none })
@@ -266,8 +263,6 @@ fn place_in_order(plant: Plant, order: [CommandId], size_to_beat: Int) -> Layout
     invariant 0 <= needed_end <= sent.size <= size < size_to_beat
     invariant size <= size_with_readings_apart(plant, sent.ids)
     invariant at == plant.stations.size or listed_readings(plant.stations) <= size
-    invariant tables.size == plant.stations.size
-      and every table in tables { table.readings is none }
     invariant every i in at..tables.size {
       selects(plant, sent.ids, tables[i].commands, plant.stations[i].commands)
     }
@@ -284,28 +279,13 @@ fn place_in_order(plant: Plant, order: [CommandId], size_to_beat: Int) -> Layout
     invariant if is_once { size_with_readings_apart(plant, sent.ids) <= bound }
 
     proof sizes_at_station(plant, at)
-    prove if is_once and not can_reach(order, station) {
-      lists_out_of_reach(plant, order).has(station.commands)
-        and (sent.lists().has(station.commands)
-          or size_with_readings_apart(plant, sent.ids) + command_bytes(plant, station.commands).size
-            <= bound)
-    } by {
-      one_more_copy(plant, order, sent.lists(), at)
-    }
-
-    spec earlier = sent.ids
+    proof one_more_copy(plant, order, sent.lists(), at)
     windows: List<Window> = match stack.find_windows(plant, station.commands) {
       some(found) if found.size <= station.command_windows() => {
         proof still_selects(plant, order, sent.ids, found, station.commands)
         found
       }
       else => [try sent.window_for(plant, station.commands, size_to_beat)]
-    }
-
-    prove every i in at + 1..tables.size {
-      selects(plant, sent.ids, tables[i].commands, plant.stations[i].commands)
-    } by {
-      still_selects(plant, earlier, sent.ids, tables[i].commands, plant.stations[i].commands)
     }
 
     // The readings so far go above every command that this station or a later one takes.

@@ -13,6 +13,7 @@ pub type ListCopies {
   windows: Map<List<CommandId>, Window> = Map(),
 }
 
+// The lists that have a copy.
 pub spec fn ListCopies.lists(self) -> [[CommandId]] {
   claim has_no_repeats(result)
 

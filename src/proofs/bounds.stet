@@ -3,7 +3,7 @@ import ../plant { CommandId, Plant, Station, command_sizes_add_up }
 import ../rules {
   are_neighbors, can_reach, command_bytes, different_lists, has_no_repeats, is_declared_order,
   is_in_declared_order, is_needed, lists_out_of_reach, size_by_lists, size_of, size_of_lists,
-  size_with_copies, size_with_readings_apart, windows_needed,
+  size_with_copies, size_with_readings_apart,
 }
 
 proof fn sum_of_some<T: Exact>(chosen: [T], all: [T], f: fn(T) -> Int) {
@@ -13,7 +13,6 @@ proof fn sum_of_some<T: Exact>(chosen: [T], all: [T], f: fn(T) -> Int) {
   claim chosen.sum(f) <= all.sum(f)
 
   if chosen.last() is some(last) and all.find(last) is some(at) {
-    sum_without(all, at, f)
     sum_of_some(chosen[..chosen.size - 1], all.without(at), f)
   }
 }
@@ -23,7 +22,6 @@ pub proof fn some_commands(plant: Plant, chosen: [CommandId], all: [CommandId]) 
   claim command_bytes(plant, chosen).size <= command_bytes(plant, all).size
 
   command_sizes_add_up(plant, chosen)
-  command_sizes_add_up(plant, all)
   sum_of_some(chosen, all, id => size_of(plant.commands, id))
 }
 
@@ -48,14 +46,9 @@ pub proof fn each_once_is_least(plant: Plant, sent: [CommandId]) {
     }
   } by {
     some_commands(plant, sent, order)
-    some_lists(plant, [], lists_out_of_reach(plant, order))
   }
 
   spec lists = different_lists(plant.stations)
-  prove every id in sent {
-    any list in lists { list.has(id) }
-  }
-
   some_commands(plant, sent, lists.flat_map(list => list))
   lists_joined(plant, lists)
 }
@@ -68,40 +61,18 @@ pub proof fn empty_order_sends_lists(plant: Plant) {
 
 // The bound has room for the list of a station that's out of reach, beside those copied so far.
 pub proof fn one_more_copy(plant: Plant, order: [CommandId], copied: [[CommandId]], at: Int) {
+  require 0 <= at < plant.stations.size, has_no_repeats(copied)
+
   spec all = lists_out_of_reach(plant, order)
-
-  require 0 <= at < plant.stations.size, not can_reach(order, plant.stations[at])
-  require has_no_repeats(copied), every list in copied { all.has(list) }
-
   spec list = plant.stations[at].commands
-  claim all.has(list)
-  claim copied.has(list)
-    or size_of_lists(plant, copied) + command_bytes(plant, list).size <= size_of_lists(plant, all)
-
-  if not copied.has(list) { some_lists(plant, copied + [list], all) }
-}
-
-proof fn still_neighbors(
-  order: [CommandId],
-  keeps: fn(CommandId) -> Bool,
-  id: CommandId,
-  next: CommandId,
-) {
-  require are_neighbors(order, id, next), keeps(id), keeps(next)
-  decreases order.size
-  claim are_neighbors(order.filter(keeps), id, next)
-
-  spec earlier = order[..order.size - 1]
-  if are_neighbors(earlier, id, next) {
-    still_neighbors(earlier, keeps, id, next)
-    filter_join(earlier, [order[order.size - 1]], keeps)
-  } else {
-    spec start = order[..order.size - 2]
-    prove order == start + [id, next]
-    filter_join(start, [id, next], keeps)
-    spec kept = order.filter(keeps)
-    prove kept[kept.size - 2] == id and kept[kept.size - 1] == next
+  spec is_due = not can_reach(order, plant.stations[at])
+    and every other in copied { all.has(other) }
+  claim if is_due { all.has(list) }
+  claim if is_due and not copied.has(list) {
+    size_of_lists(plant, copied) + command_bytes(plant, list).size <= size_of_lists(plant, all)
   }
+
+  if is_due and not copied.has(list) { some_lists(plant, copied + [list], all) }
 }
 
 proof fn still_in_reach(order: [CommandId], keeps: fn(CommandId) -> Bool, station: Station) {
@@ -113,11 +84,7 @@ proof fn still_in_reach(order: [CommandId], keeps: fn(CommandId) -> Bool, statio
     if are_neighbors(order, ids[i - 1], ids[i]) {
       are_neighbors(order.filter(keeps), ids[i - 1], ids[i])
     }
-  } by {
-    still_neighbors(order, keeps, ids[i - 1], ids[i])
   }
-
-  prove windows_needed(order.filter(keeps), ids) <= windows_needed(order, ids)
 }
 
 // Leaving commands out of an order costs nothing, unless a station that could reach them takes one.
@@ -150,11 +117,6 @@ pub proof fn same_order(plant: Plant, a: [CommandId], b: [CommandId]) {
   claim a == b
 
   if a.last() is some(last_of_a) and b.last() is some(last_of_b) {
-    prove b.has(last_of_a) and a.has(last_of_b)
-    prove last_of_a == last_of_b
     same_order(plant, a[..a.size - 1], b[..b.size - 1])
-  } else {
-    prove if a.size > 0 { b.has(a[0]) }
-    prove if b.size > 0 { a.has(b[0]) }
   }
 }
