@@ -51,3 +51,22 @@ test "the declared order has packs in place of their members" {
     """)
   expect declared_order(plant).map(id => plant.members(id)) == [[1, 0], [2], [3], [4, 0], [5]]
 }
+
+test "of packs with the same latest field, that field alone comes first, and then the first taken" {
+  plant = parse("""
+    shared p 1 bit
+    shared q 1 bit
+    shared r 1 bit
+    station a windows 1
+      command r
+      command q
+    station b windows 1
+      command p
+      command r
+    station c windows 1
+      command r
+    station d windows 1
+      command q
+    """)
+  expect declared_order(plant).map(id => plant.members(id)) == [[1], [2], [2, 1], [0, 2]]
+}
