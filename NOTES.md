@@ -1,10 +1,7 @@
 # Notes
 
 ## Open questions
-- **How many rows does the address list give a command that's sent more than once?** The ticket
-  says that each command gets "a row", but also that the controller fills the message by the list
-  alone. With one row, a station that reads another copy would never get the command, against rule
-  1. So each copy has a row, under the same name, and the controller has to fill them all.
+None.
 
 ## Rules that must always hold
 1. Every station receives exactly its own commands, bit for bit as the controller sent them. No
@@ -12,15 +9,19 @@
 2. Every reading returns to the controller intact, at its printed address, whatever shares its byte.
    No old command bit comes back in a reading's spare bits.
 3. No station gets more windows than it supports.
-4. The message is never longer than it would be with no reuse. In the cases that README.md lists,
-   that holds even with a shared command counted once.
+4. The message is never longer than any of these:
+   - what it would be with no reuse. In the cases that README.md lists, that holds even with a
+     shared command counted once.
+   - each different list of commands once, plus all the readings.
+   - every command once, plus each different list that a station can't reach in the declared order,
+     plus all the readings.
 5. A plant is only refused for its windows if no layout could serve it.
 6. If every station has ample windows, as README.md defines them, no command is sent twice.
 7. The printed tables and offsets are those of the layout that keeps these rules.
-8. A plant with no bit fields is mapped and printed exactly as it was before there were any.
+8. No change to the program makes a plant's message longer. A plant that's still accepted, and
+   doesn't get shorter, is printed exactly as before, since commissioned plants rely on its offsets.
 9. The address list's addresses are those of the layout that the report shows for the same plant.
    A controller that goes by the list alone keeps rules 1 and 2.
-10. Without `--addresses`, every plant is mapped and printed exactly as it was before that option.
 
 Rules 4 and 6 count packs in place of bit fields.
 
@@ -30,6 +31,10 @@ Rules 4 and 6 count packs in place of bit fields.
 - In the trace's rows, a value of more than 16 bytes is cut short with `...`. The dumps have it whole.
 - A shared command that no station takes is a mistake, and so is a station's own command that has a
   shared one's name.
+- A station can't have a command and a reading with one name.
+- A byte field is sent in the order that its hex digits are written. Which end is lowest is up to
+  the station and the controller.
+- Outside a comment, a form feed parts words as a space does.
 - A station that can't spare a window for every shared command shares the runs with the most bytes
   first. This is a heuristic, so another choice may sometimes give a shorter message.
 - A command is sent twice, even where it needn't be, if that lets readings reuse enough bytes to
@@ -37,6 +42,7 @@ Rules 4 and 6 count packs in place of bit fields.
 - A plant whose listed fields add up to 2^63 bytes or more is a mistake, reported at the file's end.
 - "With no reuse" adds up every station's two memories, in whole bytes, so a shared command counts
   for each station that takes it.
+- The shortest of the layouts that the planner tries is used, even if another keeps the bounds too.
 - The planner needn't search for the best order of commands, even if giving a station another window
   then sometimes lengthens the message.
 - A station doesn't write over its own commands.
@@ -56,8 +62,9 @@ Rules 4 and 6 count packs in place of bit fields.
 - A pack is placed just as a byte field of its size would be. Stations share a pack if it holds the
   same shared commands, in the same order, and nothing else. Any other pack is its station's own,
   with a copy of each shared bit field in it.
-- In the order that the file declares its commands, which the planner tries when windows are short,
-  a pack comes where its last field is declared.
+- In the declared order, a pack comes where the latest-declared of its fields does. If several packs
+  have that place, one with just that field comes first. The others follow in the order of the first
+  station that takes each.
 - A bit field that's in the message more than once, for whatever cause, gets a "sent N times" line
   with no reason. These lines and the byte commands' go together, in the order declared.
 - Every bit field has its own rows, with its lowest bit's address as `at BYTE.BIT` and its value in
@@ -70,6 +77,7 @@ Rules 4 and 6 count packs in place of bit fields.
   plant that's refused gets no heading, and the exit codes are the same.
 - The heading `kind,name,byte,bit,bits` always comes first, then the commands, then the readings,
   each by rising address. Packs, spare bits and unused bytes get no row. Lines end with LF.
+- Each copy of a command has its own row, under one name, and the controller has to fill them all.
 - A name is as in the trace. It's quoted, with its own double quotes doubled, only if it has a comma
   or a double quote. One that starts with `=` is left as it is.
 - `byte` and `bit` are the address of the field's lowest bit, and `bits` is its size, in plain

@@ -33,12 +33,13 @@ Values are only for the simulated pass, and one that's left out is made up. A si
 A name is one word, with no `/` or `#`, so leave a space between a name and a comment. It can't hold
 any Unicode white space, such as a no-break space, or the invisible U+00AD, U+200B, U+2060 or
 U+FEFF, and the error says which one it has. Other look-alike names aren't detected, such as a Latin
-`a` and a Cyrillic `а`. A byte-order mark at the file's start is skipped.
+`a` and a Cyrillic `а`. A station can't have a command and a reading with one name.
 
 Lines end with LF or CR LF, and are counted by LF. A comment can't hold U+2028, U+2029, U+0085, a
-form feed or a vertical tab, which an editor may show as a line break. It needn't be UTF-8.
+form feed or a vertical tab, which an editor may show as a line break. It needn't be UTF-8. A
+byte-order mark at the file's start is skipped.
 
-That plant gives:
+The plant above gives:
 
     Message: 4 bytes (7 with no reuse)
 
@@ -75,6 +76,19 @@ are put in another order, or else one is sent again and the summary says so.
 
 "With no reuse" adds up every station's two memories, so it counts a shared command for each station
 that takes it. src/layout.stet has a picture of the layout.
+
+### How long the message can be
+
+However few windows the stations have, the message is never longer than any of these:
+
+- Its length with no reuse.
+- Each different list of commands once, plus all the readings. Two stations' lists are the same if
+  they have the same commands in the same order, wherever the stations are in the chain.
+- Every command once, plus all the readings, plus each different list once more if some station that
+  has it can't reach it with its windows when the commands lie once each in the declared order.
+
+A pack of bit fields counts as one command or reading. So it pays to declare shared commands in the
+order that most stations take them.
 
 ### Bit fields
 
@@ -122,6 +136,9 @@ the field starts in the message, as the trace does, and `bits` is its size. A by
 and 8 bits for each byte. Packs, spare bits and unused bytes get no row. A name is as in the trace,
 but one with a comma or a double quote is put in double quotes, with its own doubled.
 
+A byte field is sent in the order that its hex digits are written, so `01f4` is `01` and then `f4`,
+and the list gives its first byte. Which end is lowest is up to the station and the controller.
+
 **A command that's sent more than once has a row for each copy,** all with the same name. The
 controller has to put the command at every one of them, since different stations read them.
 
@@ -161,6 +178,8 @@ that the claims use are in src/rules.stet and src/printed.stet.
 **The message's length**
 - It's never longer than it would be with no reuse, or than the commands that it sends plus all the
   readings.
+- It keeps both of the other bounds in "How long the message can be": each different list once, and
+  the declared order with a copy of each list that's out of a station's reach.
 - It's never longer than the *peak*, which is the most bytes in use at any one station: the commands
   that it and later stations list, and the readings that it and earlier ones write. Like "no reuse",
   this counts a shared command for each station that takes it.
@@ -198,17 +217,19 @@ list.
 
 - That the file is read as it's meant, that a file with no mistake reaches the planner, the wording
   of errors, and the exit codes.
-- That packs are cut where the rule says, that stations with the same pack share it, and that a
-  plant with no bit fields is mapped and printed as it was before there were any.
+- Which characters a comment or a name may hold. Every Unicode character is tried.
+- That packs are cut where the rule says, that stations with the same pack share it, and that packs
+  with the same place in the declared order come as NOTES.md says.
+- That a plant's offsets don't move from one version to the next, unless its message gets shorter.
+  test/offsets.py compares 1,000 plants with a record of how they were printed.
 - Lining up the columns, putting the trace together, its two dumps and its "over" notes.
 - That the list has no copy of a command that no station takes, and that a CSV reader gets each name
   back as it was.
 - How much is shared when any station's windows aren't ample. The layout is still proved safe, and
-  no longer than with no reuse. But a heuristic chooses it, and it can be many times longer than the
-  shortest. REVIEWS.md has an example.
-- That the message is no longer than every field or pack counted once, if the windows can reach the
-  commands in the order that the file declares them. If each station has one window for all its
-  commands, or one for each, any order that they can reach will do.
+  within the bounds above. But a heuristic chooses it, and it can be many times longer than the
+  shortest, as when the stations' lists all differ and few of them follow the declared order.
+- That the message is no longer than every field or pack counted once, if each station has one
+  window for all its commands, or one for each, and there's any order that they can all reach.
 
 A plant of 100,000 stations and 1.2 million fields takes a second or two and under 400 MB, or about
 600 MB if they're all wide bit fields. The simulated pass holds real bytes, so a large field takes
