@@ -210,10 +210,9 @@ could be shorter. That last step is an argument, and isn't proved.
 
 ## What's only tested
 
-test/replay.py and test/replay_large.py check every line of the built program's output, on random
-plants with up to 100,000 stations, fields of up to 200,000 bytes and packs of up to 50,000 bit
-fields, and on plants that must be refused. They also play a controller that has only the address
-list.
+The replay scripts in test/ check every line of the built program's output, on random plants with up
+to 100,000 stations, fields of up to 200,000 bytes and packs of up to 50,000 bit fields, and on
+plants that must be refused. They also play a controller that has only the address list.
 
 - That the file is read as it's meant, that a file with no mistake reaches the planner, the wording
   of errors, and the exit codes.

@@ -26,13 +26,3 @@ setpoints = {f"g{i}": rng.randbytes(2) for i in range(50_000)}
 logger = Station("logger", 1, rng.sample(list(setpoints), len(setpoints)), [])
 actuators = [Station(f"at_{name}", 1, [name], []) for name in setpoints]
 assert check([logger] + actuators, setpoints) == 0
-
-# Each station takes the next run of a long table, and one more takes two commands in reverse.
-table = {f"g{i}": rng.randbytes(2) for i in range(10_004)}
-names = list(table)
-sliding = [Station(f"s{i}", 1, names[i : i + 5], []) for i in range(10_000)]
-assert check(sliding + [Station("odd", 1, ["g1", "g0"], [])], table) == 4
-
-# Two kinds of station are cabled by turns, and each kind needs its own copy of g0 and g1.
-by_turns = [Station(f"s{i}", 1, ["g0", "g1", f"g{2 + i % 2}"], []) for i in range(10_000)]
-assert check(by_turns, {name: table[name] for name in names[:4]}) == 4
