@@ -42,7 +42,7 @@ Rules 4 and 6 count packs in place of bit fields.
 - A plant whose listed fields add up to 2^63 bytes or more is a mistake, reported at the file's end.
 - "With no reuse" adds up every station's two memories, in whole bytes, so a shared command counts
   for each station that takes it.
-- The shortest of the layouts that the planner tries is used, even if another keeps the bounds too.
+- The planner uses the shortest layout that it tries, even if a longer one keeps the bounds too.
 - The planner needn't search for the best order of commands, even if giving a station another window
   then sometimes lengthens the message.
 - A station doesn't write over its own commands.
