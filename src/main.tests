@@ -1,6 +1,8 @@
 // These tests run the real main on a simulated machine.
 import server/scenarios { CommandResult, run_command, start_command, write_file }
 
+const ore_plant: [u8] = embed "../examples/ore.plant"
+
 const two_stations = """
   station crusher windows 2
     command speed 2 = 01f4
@@ -782,4 +784,207 @@ test "a station that can't reach the declared order gets a copy for itself" with
         reads  a/level  at 10  c1c2c3c4
 
     """)
+}
+
+test "the example plant is read from its file" with scenarios {
+  report = """
+    Message: 11 bytes (21 with no reuse)
+
+    Window tables
+      crusher uses 3 of 3 windows
+        maps      offset  size  local
+        commands       2     1      0
+        commands       5     4      1
+        readings       9     2      0
+      belt uses 2 of 2 windows
+        maps      offset  size  local
+        commands       2     3      0
+        readings       5     4      0
+      mill uses 2 of 3 windows
+        maps      offset  size  local
+        commands       0     3      0
+        readings       3     2      0
+      sump uses 1 of 1 window
+        maps      offset  size  local
+        readings       1     2      0
+
+    One pass
+      The controller sends
+         0: 01 2c 00 00 78 01 f4 00 96 00 00
+      At crusher
+        takes   stop             at 2  00
+        takes   crusher/speed    at 5  01f4
+        takes   crusher/gap      at 7  0096
+        writes  crusher/current  at 9  0a3c
+      At belt
+        takes   stop          at 2  00
+        takes   belt/speed    at 3  0078
+        writes  belt/tonnage  at 5  000186a0  over crusher/speed, crusher/gap
+      At mill
+        takes   mill/water  at 0  012c
+        takes   stop        at 2  00
+        writes  mill/power  at 3  1388  over belt/speed
+      At sump
+        writes  sump/level  at 1  02ee  over mill/water, stop
+      The controller gets back
+         0: 01 02 ee 13 88 00 01 86 a0 0a 3c
+        reads  crusher/current  at 9  0a3c
+        reads  belt/tonnage     at 5  000186a0
+        reads  mill/power       at 3  1388
+        reads  sump/level       at 1  02ee
+
+    """
+  with_tool(() => {
+    write_file("ore.plant", ore_plant)
+    expect run_command("ore.plant") == CommandResult { stdout: report }
+  })
+}
+
+test "commands are reordered for a logger, in a file with CR LF and a form feed" with scenarios {
+  plant = """
+    shared feed 1 = 11
+    shared water 2 = 2122
+    shared air 1 = 31
+    station logger windows 1
+    command air
+    command feed
+    command water
+    station feeder windows 1
+    command feed
+    station\u{c}pump windows 1
+    command water
+    station blower windows 1
+    command air
+
+    """
+  report = """
+    Message: 4 bytes (8 with no reuse)
+
+    Window tables
+      logger uses 1 of 1 window
+        maps      offset  size  local
+        commands       0     4      0
+      feeder uses 1 of 1 window
+        maps      offset  size  local
+        commands       1     1      0
+      pump uses 1 of 1 window
+        maps      offset  size  local
+        commands       2     2      0
+      blower uses 1 of 1 window
+        maps      offset  size  local
+        commands       0     1      0
+
+    One pass
+      The controller sends
+        0: 31 11 21 22
+      At logger
+        takes  air    at 0  31
+        takes  feed   at 1  11
+        takes  water  at 2  2122
+      At feeder
+        takes  feed  at 1  11
+      At pump
+        takes  water  at 2  2122
+      At blower
+        takes  air  at 0  31
+      The controller gets back
+        0: 31 11 21 22
+
+    """
+  with_tool(() => {
+    expect run_command("-", input: plant.replace("\n", "\r\n")) == CommandResult { stdout: report }
+  })
+}
+
+test "long values are cut short, and a station with no fields is still shown" with scenarios {
+  plant = """
+    station mixer windows 1
+    command recipe 21
+    station coupler windows 0
+    station scanner windows 1
+    reading profile 17
+    """
+  expect_report(plant, """
+    Message: 21 bytes (38 with no reuse)
+
+    Window tables
+      mixer uses 1 of 1 window
+        maps      offset  size  local
+        commands       0    21      0
+      coupler uses 0 of 0 windows
+      scanner uses 1 of 1 window
+        maps      offset  size  local
+        readings       4    17      0
+
+    One pass
+      The controller sends
+         0: 01 02 03 04 05 06 07 08 09 0a 0b 0c 0d 0e 0f 10 11 12 13 14
+        20: 15
+      At mixer
+        takes  mixer/recipe  at 0  0102030405060708090a0b0c0d0e0f10...
+      At coupler
+      At scanner
+        writes  scanner/profile  at 4  161718191a1b1c1d1e1f202122232425...  over mixer/recipe
+      The controller gets back
+         0: 01 02 03 04 16 17 18 19 1a 1b 1c 1d 1e 1f 20 21 22 23 24 25
+        20: 26
+        reads  scanner/profile  at 4  161718191a1b1c1d1e1f202122232425...
+
+    """)
+}
+
+test "each copy of a list has its own rows in the address list" with scenarios {
+  plant = """
+    shared p 1
+    shared q 1
+    shared r 1
+    station a windows 1
+    command p
+    command q
+    command r
+    station b windows 1
+    command p
+    command r
+    """
+  expect_addresses(plant, """
+    kind,name,byte,bit,bits
+    command,p,0,0,8
+    command,r,1,0,8
+    command,p,2,0,8
+    command,q,3,0,8
+    command,r,4,0,8
+
+    """)
+}
+
+test "an empty plant gets a report with just its headings" with scenarios {
+  expect_report(
+    "",
+    """
+      Message: 0 bytes (0 with no reuse)
+
+      Window tables
+
+      One pass
+        The controller sends
+        The controller gets back
+
+      """,
+  )
+}
+
+test "a mistake in a name, or a missing file, is named in the error" with scenarios {
+  comment_in_name =
+    "shared valve 1\nstation a windows 1\ncommand valve\nstation b windows 1\ncommand valve#2 4\n"
+  four_mistakes = "station a windows 1\ncommand a/x\u{a0} 0 # speed\u{2028}\n"
+  (arguments, input, exit_code, error) = each(
+    ("", comment_in_name, 1, "line 5"),
+    ("", four_mistakes, 1, "U+00A0"),
+    ("--addresses missing.plant", "", 2, "missing.plant"),
+  )
+
+  with_tool(() => {
+    run = run_command(arguments, input: input)
+    expect run.exit_code == exit_code and run.stdout == "" and run.stderr.contains(error)
+  })
 }

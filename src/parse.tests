@@ -285,3 +285,24 @@ test "wherever a name has a hidden character, the error says which it is" {
 
   panic("accepted {line}")
 }
+
+// Each of these lines has two mistakes. They go from the first that's looked for to the last.
+test "a line with two mistakes gets the error for the one that's looked for first" {
+  expect_problem(concat(["reading x\r", [0xff]]), :bad_line_end)
+  expect_problem(concat(["reading x\u{a0} ", [0xff]]), :not_utf8)
+  expect_problem(each("command x\u{a0}#", "reading a/x\u{a0} 1"), :hidden('\u{a0}'))
+  expect_problem(each("command x#\u{2028}", "sensor x#", "sensor x\u{a0}#"), :bad_name)
+  expect_problem(each("sensor x #\u{2028}", "reading a/x 1 #\u{2028}"), :broken_comment)
+  expect_problem("sensor x\u{a0} 1", :unknown_line)
+
+  // A / or a control character is only looked for once the line is known to declare the name.
+  name = each("a/x", "\u{1b}")
+  expect_problem("shared {name} 1", :shared_late)
+  expect_problem("command {name}", :shared_unknown)
+  expect_problem("station {name} 1", :bad_station)
+  expect_problem("reading {name}", :bad_field)
+  expect_problem("reading {name} 0", :bad_size)
+  expect_problem("reading {name} 1 bit = 2", :bad_bit_value)
+  expect_problem("station {name} windows -1", :bad_name)
+  expect parse("reading {name} 1") fails Mistake { line: 1, problem: :bad_name }
+}
