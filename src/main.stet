@@ -106,7 +106,7 @@ fn main() -> u8 {
   }
 
   plant = parse.parse(input) catch mistake {
-    return report_error(1, "line {mistake.line}: {mistake.message()}")
+    return report_error(1, "line {mistake.line}: {mistake.problem.message()}")
   }
 
   layout = plan(plant) catch e {

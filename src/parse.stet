@@ -9,41 +9,10 @@
 // `COUNT bits [= BINARY]`, or `bit`, can take the place of `SIZE [= HEX]`.
 import codec
 import ./bits { Bits }
+import ./mistake { Mistake, Problem }
 import ./pack { packed_plant }
 import ./plant { BitField, CommandId, Field, Plant, Station }
 import ./rules { is_command_list }
-
-pub table Problem | message: Str {
-  not_utf8        | "the line isn't UTF-8"
-  bad_line_end    | "a line has to end with LF or CR LF, and not just CR"
-  broken_comment  | "a comment can't contain U+2028, U+2029, U+0085, a form feed or a vertical tab, which may look like a line break, so end the line with LF"
-  unknown_line    | "expected `shared`, `station`, `command` or `reading`"
-  bad_station     | "expected `station NAME windows COUNT`"
-  bad_field       | "expected a name and a size, and then `= HEX` or nothing"
-  bad_name        | "a name can't contain /, # or a control character"
-  hidden(Char)    | "a name can't contain white space or an invisible character"
-  bad_size        | "a size is a number of bytes from 1 to 4294967295"
-  bad_value       | "a value needs two hex digits for each byte of the field"
-  bad_bit_field   | "expected a name and `N bits`, and then `= BINARY` or nothing"
-  bad_bit_count   | "a bit field has from 1 to 32 bits"
-  bad_bit_value   | "a value needs one binary digit for each bit of the field"
-  no_station      | "a field needs a `station` line above it"
-  station_repeats | "there's already a station with this name"
-  field_repeats   | "this station already has a field with this name"
-  shared_repeats  | "there's already a shared command with this name"
-  shared_late     | "shared commands go above the first station"
-  shared_unknown  | "no shared command has this name, and a station's own needs a size"
-  shared_hidden   | "a shared command has this name, so leave out the size or choose another name"
-  shared_unused   | "no station takes this shared command"
-  too_large       | "the fields add up to 2^63 bytes or more"
-}
-
-pub data Mistake { line: Int, problem: Problem }
-
-pub fn Mistake.message(self) -> Text {
-  :hidden(c) = @problem else return @problem.message
-  "{@problem.message}, but this one has U+{Int(c).hex(4).upper_ascii()}, so retype it"
-}
 
 // An editor may show any of these as a line break, though only LF ends a line here.
 const other_line_breaks: List<Text> = ["\u{2028}", "\u{2029}", "\u{85}", "\u{c}", "\u{b}"]
@@ -159,7 +128,7 @@ fn Parser.take_shared(edit self, name: Str) {
 
 fn Parser.add_command(edit self, words: [Str]) {
   command = @station_field(words)
-  if @shared_commands.has(words[0]) { fail Problem.shared_hidden }
+  if @shared_commands.has(words[0]) { fail Problem.shared_name_reused }
 
   id = @commands.size
   @commands.push(command)
@@ -215,7 +184,7 @@ fn Parser.sample(edit self, size: FieldSize) -> List<u8> {
 fn check_visible(name: Str) {
   for c in name.chars {
     if c.is_space() or c is '\u{ad}' | '\u{200b}' | '\u{2060}' | '\u{feff}' {
-      fail Problem.hidden(c)
+      fail Problem.invisible_in_name(c)
     }
   }
 }

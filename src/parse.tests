@@ -85,7 +85,7 @@ test "each mistake with a shared command is reported with its line" {
   expect parse("{start}command stop") fails Mistake { line: 4, problem: :field_repeats }
   expect parse("{start}station b windows 1\ncommand stop 1") fails Mistake {
     line: 5,
-    problem: :shared_hidden,
+    problem: :shared_name_reused,
   }
 
   expect parse("shared stop 1\ncommand stop") fails Mistake { line: 2, problem: :no_station }
@@ -231,12 +231,12 @@ test "a comment that isn't UTF-8 is only refused for a line end" {
 test "a name with a character that can't be seen isn't taken for another" {
   expect parse("station a windows 1\ncommand x 1\ncommand x\u{a0} 1\n") fails Mistake {
     line: 3,
-    problem: :hidden('\u{a0}'),
+    problem: :invisible_in_name('\u{a0}'),
   }
 
   expect parse("shared stop 1\nstation a\u{200b} windows 1\ncommand stop\n") fails Mistake {
     line: 2,
-    problem: :hidden('\u{200b}'),
+    problem: :invisible_in_name('\u{200b}'),
   }
 }
 
@@ -279,7 +279,7 @@ test "wherever a name has a hidden character, the error says which it is" {
   start = if line.starts_with("shared") { "\n" } else { "station a windows 2\n" }
   _ = parse(start + line) catch mistake {
     expect mistake.line == 2
-    expect mistake.message().contains("U+{code.hex(4).upper_ascii()}")
+    expect mistake.problem.message().contains("U+{code.hex(4).upper_ascii()}")
     return
   }
 
@@ -290,7 +290,7 @@ test "wherever a name has a hidden character, the error says which it is" {
 test "a line with two mistakes gets the error for the one that's looked for first" {
   expect_problem(concat(["reading x\r", [0xff]]), :bad_line_end)
   expect_problem(concat(["reading x\u{a0} ", [0xff]]), :not_utf8)
-  expect_problem(each("command x\u{a0}#", "reading a/x\u{a0} 1"), :hidden('\u{a0}'))
+  expect_problem(each("command x\u{a0}#", "reading a/x\u{a0} 1"), :invisible_in_name('\u{a0}'))
   expect_problem(each("command x#\u{2028}", "sensor x#", "sensor x\u{a0}#"), :bad_name)
   expect_problem(each("sensor x #\u{2028}", "reading a/x 1 #\u{2028}"), :broken_comment)
   expect_problem("sensor x\u{a0} 1", :unknown_line)
