@@ -9,13 +9,12 @@
 // `COUNT bits [= BINARY]`, or `bit`, can take the place of `SIZE [= HEX]`.
 import codec
 import ./bits { Bits }
+import ./line { check_comment, check_line_end, split_line }
 import ./mistake { Mistake, Problem }
+import ./name { check_declared_name, check_name_is_as_it_looks }
 import ./pack { packed_plant }
 import ./plant { BitField, CommandId, Field, Plant, Station }
 import ./rules { is_command_list }
-
-// An editor may show any of these as a line break, though only LF ends a line here.
-const other_line_breaks: List<Text> = ["\u{2028}", "\u{2029}", "\u{85}", "\u{c}", "\u{b}"]
 
 type FieldSize = u32 where it >= 1
 type BitCount = Int where 1 <= it <= 32
@@ -64,8 +63,14 @@ pub fn parse(input: [u8]) -> Plant {
   packed_plant(commands, stations) else fail Mistake { line, problem: :too_large }
 }
 
+// The order of the checks decides which error a line with several mistakes gets.
 fn Parser.add_line(edit self, bytes: [u8]) {
-  words = words_before_comment(bytes)
+  check_line_end(bytes)
+  line = split_line(bytes) else fail Problem.not_utf8
+  check_name_is_as_it_looks(line)
+  check_comment(line.comment)
+
+  words = line.words
   match words {
     [] => {}
     ["shared", ..] => @add_shared(words[1..])
@@ -76,26 +81,6 @@ fn Parser.add_line(edit self, bytes: [u8]) {
     ["reading", ..] => @add_reading(words[1..])
     else => fail Problem.unknown_line
   }
-}
-
-// Refuses a line that may not be what it looks like, as when its comment was meant as part of the
-// plant.
-fn words_before_comment(line: [u8]) -> List<Str> {
-  if line.trim().has('\r') { fail Problem.bad_line_end }
-
-  (before, comment) = line.cut('#')
-  text = before.utf8() else fail Problem.not_utf8
-  words = text.words().list()
-
-  // This comes before the line's shape is checked, since the character may look like a word's end.
-  if words is ["shared" | "station" | "command" | "reading", name, ..] { check_visible(name) }
-
-  if comment is not none and words is [_, name] and text.ends_with(name) { fail Problem.bad_name }
-  if comment is some(bytes) and other_line_breaks.any(line_break => bytes.contains(line_break)) {
-    fail Problem.broken_comment
-  }
-
-  words
 }
 
 fn Parser.add_shared(edit self, words: [Str]) {
@@ -109,7 +94,7 @@ fn Parser.add_shared(edit self, words: [Str]) {
 }
 
 fn Parser.add_station(edit self, name: Str, count: Str) {
-  check_name(name)
+  check_declared_name(name)
   number = count.parse_digits(10) else fail Problem.bad_station
   max_windows = Size.of(number) else fail Problem.bad_station
   if not @station_names.add(name) { fail Problem.station_repeats }
@@ -161,7 +146,7 @@ fn Parser.name_and_value(edit self, words: [Str]) -> (Text, Value) {
     else => fail Problem.bad_field
   }
 
-  check_name(words[0])
+  check_declared_name(words[0])
   (words[0], value)
 }
 
@@ -179,18 +164,6 @@ fn Parser.sample(edit self, size: FieldSize) -> List<u8> {
     @last_sample = @last_sample % 255 + 1
     @last_sample
   })
-}
-
-fn check_visible(name: Str) {
-  for c in name.chars {
-    if c.is_space() or c is '\u{ad}' | '\u{200b}' | '\u{2060}' | '\u{feff}' {
-      fail Problem.invisible_in_name(c)
-    }
-  }
-}
-
-fn check_name(name: Str) {
-  if name.chars.any(c => c == '/' or c.is_unsafe_to_print()) { fail Problem.bad_name }
 }
 
 fn parse_size(digits: Str) -> FieldSize {
