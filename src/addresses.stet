@@ -7,7 +7,7 @@ import ./printed {
   address_line, command_lines, field_lines, pack_lines, reading_lines, station_lines,
 }
 import ./rules {
-  all_bits, all_exist, fits, has_room, is_safe, selects_all, slot_start, slots_taken,
+  all_bits, all_exist, bit_fields_in, fits, has_room, is_safe, selects_all, slot_start, slots_taken,
 }
 
 const heading = "kind,name,byte,bit,bits\n"
@@ -80,13 +80,11 @@ fn field_rows(kind: Str, placed: Placed) -> Text {
   claim result == field_lines(kind, placed.field, placed.bytes.offset)
 
   Placed { field, bytes } = placed
-  if not field.is_pack() {
-    return row(kind, field.name, bytes.offset, 0, 8 * bytes.size)
-  }
+  if field.kind is :byte_field(name) { return row(kind, name, bytes.offset, 0, 8 * bytes.size) }
 
   var text = "", start = 0
-  for at, bit_field in field.bit_fields {
-    invariant start == all_bits(field.bit_fields[..at]).size
+  for at, bit_field in field.bit_fields() {
+    invariant start == all_bits(bit_fields_in(field)[..at]).size
 
     text.add(row(kind, bit_field.name, bytes.offset + start / 8, start % 8, bit_field.bits.size))
     start += bit_field.bits.size

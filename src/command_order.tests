@@ -1,5 +1,5 @@
 import ./parse { parse }
-import ./samples { StationShape, sample_plant }
+import ./samples { StationShape, name_of, sample_plant }
 
 // Each station is its number of windows and a letter for each shared command that it takes.
 fn order_for(stations: [(Int, Str)]) -> Text {
@@ -13,7 +13,7 @@ fn order_for(stations: [(Int, Str)]) -> Text {
   }
 
   plant = parse(letters.map(letter => "shared {letter} 1\n").join("") + text)
-  joined_order(plant).map(id => plant.commands[id].name).join("")
+  joined_order(plant).map(id => name_of(plant.commands[id])).join("")
 }
 
 test "lists that overlap are joined, but never into a ring" {

@@ -1,5 +1,5 @@
 import ./parse { parse }
-import ./samples { FieldSize, StationShape, plant_text, sample_plant }
+import ./samples { FieldSize, StationShape, name_of, plant_text, sample_plant }
 
 test "a reading takes the bytes of an earlier station's commands" {
   layout = plan(parse("""
@@ -308,5 +308,6 @@ test "a command that only an odd station takes is just sent in that station's co
       command c
       command d
     """)
-  expect plan(plant).commands.map(id => plant.commands[id].name).join(" ") == "a b c d c odd/own a"
+  expect plan(plant).commands.map(id => name_of(plant.commands[id])).join(" ")
+    == "a b c d c odd/own a"
 }

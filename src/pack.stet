@@ -11,11 +11,11 @@ import ./rules {
 // The plant's commands, followed by the packs of several that have been made from them.
 type Packer {
   commands: List<Field>,
-  packs: Map<CommandId, List<CommandId>> = Map(),
+  packs_of_several: Map<CommandId, List<CommandId>> = Map(),
   pack_ids: Map<List<CommandId>, CommandId> = Map(),
 }
-  claim every id, members in @packs { is_pack_of(@commands, id, members) }
-  claim every members, id in @pack_ids { @packs.get(id) == members }
+  claim every id, members in @packs_of_several { is_pack_of(@commands, id, members) }
+  claim every members, id in @pack_ids { @packs_of_several.get(id) == members }
 
 pub spec fn keeps_fields(
   packs: Map<CommandId, List<CommandId>>,
@@ -38,7 +38,7 @@ pub fn packed_plant(take commands: List<Field>, take stations: List<Station>) ->
     (old commands).is_prefix_of(plant.commands)
       and plant.stations.size == (old stations).size
       and every i, station in plant.stations {
-        keeps_fields(plant.packs, (old stations)[i], station)
+        keeps_fields(plant.packs_of_several, (old stations)[i], station)
       }
   }
 
@@ -47,14 +47,14 @@ pub fn packed_plant(take commands: List<Field>, take stations: List<Station>) ->
     // A later station's packs don't disturb the stations that are done.
     invariant every i in 0..at {
       is_command_list(stations[i].commands, packer.commands.size)
-        and keeps_fields(packer.packs, (old stations)[i], stations[i])
+        and keeps_fields(packer.packs_of_several, (old stations)[i], stations[i])
     }
 
     spec before = packer
     station.commands = packer.pack_commands(station.commands)
     prove every i in 0..at {
-      all_members(packer.packs, stations[i].commands)
-        == all_members(before.packs, stations[i].commands)
+      all_members(packer.packs_of_several, stations[i].commands)
+        == all_members(before.packs_of_several, stations[i].commands)
     } by {
       members_stay(before, packer, stations[i].commands)
     }
@@ -62,7 +62,7 @@ pub fn packed_plant(take commands: List<Field>, take stations: List<Station>) ->
     station.readings = pack_readings(replace(edit station.readings, []))
   }
 
-  Plant.of(take packer.commands, stations, take packer.packs)
+  Plant.of(take packer.commands, stations, take packer.packs_of_several)
 }
 
 // Says, for each field, whether the next one starts at a whole byte. A byte field has 0 bits here.
@@ -93,7 +93,7 @@ fn find_ends(bit_counts: [Int]) -> List<Bool> {
 fn Packer.pack_commands(edit self, listed: [CommandId]) -> List<CommandId> {
   proved require @are_declared(listed), has_no_repeats(listed)
   claim @extends(old self)
-  claim is_command_list(result, @commands.size) and all_members(@packs, result) == listed
+  claim is_command_list(result, @commands.size) and all_members(@packs_of_several, result) == listed
 
   if not listed.any(id => @commands[id].is_pack()) { return listed }
 
@@ -102,13 +102,16 @@ fn Packer.pack_commands(edit self, listed: [CommandId]) -> List<CommandId> {
   for at, is_end in ends {
     invariant @extends(old self) and 0 <= start <= at and every i in start..at { not ends[i] }
     invariant is_command_list(packed, @commands.size)
-      and all_members(@packs, packed) == listed[..start]
+      and all_members(@packs_of_several, packed) == listed[..start]
 
     if is_end {
       spec before = self
       id = @id_of(listed[start..at + 1])
       proof members_stay(before, self, packed)
-      prove every i in 0..packed.size { packed[i] != id } by { has_its_members(@packs, packed, i) }
+      prove every i in 0..packed.size { packed[i] != id } by {
+        has_its_members(@packs_of_several, packed, i)
+      }
+
       packed.push(id)
       start = at + 1
     }
@@ -122,19 +125,19 @@ fn Packer.id_of(edit self, members: [CommandId]) -> CommandId {
   proved require members.size >= 1, @are_declared(members), has_no_repeats(members)
   proved require members.size == 1 or every id in members { @commands[id].is_pack() }
   claim @extends(old self)
-  claim result < @commands.size and members_of(@packs, result) == members
+  claim result < @commands.size and members_of(@packs_of_several, result) == members
 
   if members is [only] { return only }
   if @pack_ids.get(members) is some(id) { return id }
 
   id = @commands.size
   spec earlier = @commands
-  @commands.push(Field.of_bits("", members.flat_map(member => @commands[member].bit_fields)))
-  prove every other, held in @packs { is_pack_of(@commands, other, held) } by {
+  @commands.push(Field.of_bits(members.flat_map(member => @commands[member].bit_fields())))
+  prove every other, held in @packs_of_several { is_pack_of(@commands, other, held) } by {
     pack_stays(earlier, @commands, other, held)
   }
 
-  @packs[id] = members
+  @packs_of_several[id] = members
   @pack_ids[members] = id
   id
 }
@@ -155,8 +158,8 @@ fn pack_readings(take readings: List<Field>) -> List<Field> {
       continue
     }
 
-    waiting.extend(reading.bit_fields)
-    if ends[at] { packed.push(Field.of_bits("", replace(edit waiting, []))) }
+    waiting.extend(reading.bit_fields())
+    if ends[at] { packed.push(Field.of_bits(replace(edit waiting, []))) }
   }
 
   packed

@@ -2,8 +2,9 @@ import ./parse { parse }
 
 // Shows a byte field as its name, and a pack as its fields' names in brackets.
 fn outline(fields: [Field]) -> Text {
-  names = fields.map(field => {
-    if field.is_pack() { "[{field.bit_fields.map(bit => bit.name).join(" ")}]" } else { field.name }
+  names = fields.map(field => match field.kind {
+    :byte_field(name) => name
+    :pack(bit_fields) => "[{bit_fields.map(bit => bit.name).join(" ")}]"
   })
 
   names.join(" ").replace("a/", "")

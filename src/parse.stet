@@ -14,7 +14,7 @@ import ./mistake { Mistake, Problem }
 import ./name { check_declared_name, check_name_is_as_it_looks }
 import ./pack { packed_plant }
 import ./plant { BitField, CommandId, Field, Plant, Station }
-import ./rules { is_command_list }
+import ./rules { declared_name, is_command_list }
 
 type FieldSize = u32 where it >= 1
 type BitCount = Int where 1 <= it <= 32
@@ -35,7 +35,7 @@ type Parser {
 }
   claim every station in @stations { is_command_list(station.commands, @commands.size) }
   claim every name, command in @shared_commands {
-    command.id < @commands.size and @commands[command.id].name == name
+    command.id < @commands.size and declared_name(@commands[command.id]) == name
   }
 
   // This is how a station is kept from taking a shared command twice.
@@ -86,11 +86,10 @@ fn Parser.add_line(edit self, bytes: [u8]) {
 fn Parser.add_shared(edit self, words: [Str]) {
   if not @stations.is_empty() { fail Problem.shared_late }
   (name, value) = @name_and_value(words)
-  command = named_field(name, value)
-  if @shared_commands.has(command.name) { fail Problem.shared_repeats }
+  if @shared_commands.has(name) { fail Problem.shared_repeats }
 
-  @shared_commands[command.name] = SharedCommand { id: @commands.size, line: @line }
-  @commands.push(command)
+  @shared_commands[name] = SharedCommand { id: @commands.size, line: @line }
+  @commands.push(named_field(name, value))
 }
 
 fn Parser.add_station(edit self, name: Str, count: Str) {
@@ -153,7 +152,7 @@ fn Parser.name_and_value(edit self, words: [Str]) -> (Text, Value) {
 fn named_field(take name: Text, take value: Value) -> Field {
   match take value {
     :bytes(bytes) => Field.of_bytes(name, bytes)
-    :bits(bits) => Field.of_bits(name, [BitField { name, bits }])
+    :bits(bits) => Field.of_bits([BitField { name, bits }])
   }
 }
 

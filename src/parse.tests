@@ -1,3 +1,5 @@
+import ./samples { name_of }
+
 test "stations keep their order, and so do their fields" {
   input = """
     # The crusher comes first.
@@ -37,7 +39,7 @@ test "stations that take a shared command list the same one" {
       command stop
       command speed 1
     """)
-  expect plant.commands.map(command => command.name) == ["stop", "a/speed", "b/speed"]
+  expect plant.commands.map(name_of) == ["stop", "a/speed", "b/speed"]
   expect plant.stations[0].commands == [1, 0] and plant.stations[1].commands == [0, 2]
 }
 
@@ -149,7 +151,7 @@ test "whatever is in its names and ends its lines, a file is refused or has all 
 
   expect plant.stations.size == 2
   fields = plant.stations[1].commands.map(id => plant.commands[id]) + plant.stations[1].readings
-  expect fields.map(field => (field.name, field.value.size)) == [("b/{name}", 4)]
+  expect fields.map(field => (name_of(field), field.value.size)) == [("b/{name}", 4)]
 }
 
 test "a bit field's digits have the highest first, and can run on into more bytes" {
@@ -160,9 +162,9 @@ test "a bit field's digits have the highest first, and can run on into more byte
       command mode
       reading count 12 {unit} = 101010111100
     """)
-  expect plant.commands[0].bit_fields == [BitField { name: "mode", bits: [false, true, true] }]
+  expect plant.commands[0].bit_fields() == [BitField { name: "mode", bits: [false, true, true] }]
   expect plant.commands[0].value == [0b110]
-  expect plant.stations[0].readings[0].bit_fields.map(field => field.name) == ["a/count"]
+  expect plant.stations[0].readings[0].bit_fields().map(field => field.name) == ["a/count"]
   expect plant.stations[0].readings[0].value == [0xbc, 0x0a]
 }
 

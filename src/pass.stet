@@ -6,8 +6,8 @@ import ./layout { Layout }
 import ./plant { CommandId, Field, Plant, bits_in_pack }
 import ./printed { reading_offset }
 import ./rules {
-  all_bits, all_exist, are_apart, carries, command_bytes, covered, delivers, fits, has_pack_at,
-  is_safe, is_set, reading_bytes,
+  all_bits, all_exist, are_apart, bit_fields_in, carries, command_bytes, covered, delivers, fits,
+  has_pack_at, is_safe, is_set, reading_bytes,
 }
 import ./window { Window }
 

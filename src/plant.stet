@@ -1,52 +1,59 @@
 // A plant: its stations in the order that the message visits them, and their fields.
 import ./bits { Bits, to_bytes }
 import ./rules {
-  all_bits, all_exist, command_bytes, holds_bits, is_command_list, is_pack_of, is_set,
-  listed_commands, listed_readings, listed_size, members_of, reading_bytes, size_of,
+  all_bits, all_exist, bit_fields_in, command_bytes, holds_bits, is_command_list, is_pack_of,
+  is_set, listed_commands, listed_readings, listed_size, members_of, reading_bytes, size_of,
 }
 
 pub data BitField { name: Text, bits: Bits }
+pub type BitFields = List<BitField> where it.size >= 1
+
+// A pack has no name but those of its bit fields. A bit field by itself is a pack of one.
+pub type FieldKind = byte_field(name: Text) | pack(BitFields)
 
 // Whole bytes that are placed together: a byte field, or a pack of bit fields. Its size is that of
-// its value, which is what the simulated pass carries. A bit field starts as a pack of one.
-pub type Field {
-  pub readonly name: Text,  // A pack of several has none.
-  pub readonly value: List<u8>,
-  pub readonly bit_fields: List<BitField>,  // Those of a pack, in order. A byte field has none.
-}
+// its value, which is what the simulated pass carries.
+pub type Field { pub readonly kind: FieldKind, pub readonly value: List<u8> }
   claim @value.size >= 1
 
   // A pack's bytes have its fields' bits one after another, and then zeros.
-  claim @bit_fields.size == 0 or holds_bits(@value, all_bits(@bit_fields))
+  claim if @kind is :pack(bit_fields) { holds_bits(@value, all_bits(bit_fields)) }
 
 pub fn Field.of_bytes(take name: Text, take value: List<u8>) -> Field {
   proved require value.size >= 1
 
-  Field { name, value, bit_fields: [] }
+  Field { kind: :byte_field(name), value }
 }
 
-pub fn Field.of_bits(take name: Text, take bit_fields: List<BitField>) -> Field {
-  proved require bit_fields.size >= 1
-  claim result.name == old name and result.bit_fields == old bit_fields
+pub fn Field.of_bits(take bit_fields: BitFields) -> Field {
+  claim result.kind == :pack(old bit_fields)
 
-  Field { name, value: to_bytes(bit_fields.flat_map(field => field.bits)), bit_fields }
+  value = to_bytes(bit_fields.flat_map(field => field.bits))
+  Field { kind: :pack(bit_fields), value }
 }
 
-pub fn Field.is_pack(self) -> Bool { not @bit_fields.is_empty() }
+pub fn Field.is_pack(self) -> Bool { @kind is :pack(_) }
+
+// Those of a pack, in order. A byte field has none.
+pub fn Field.bit_fields(self) -> [BitField] {
+  claim result == bit_fields_in(self)
+
+  if @kind is :pack(bit_fields) { bit_fields } else { [] }
+}
 
 pub fn Field.bit_count(self) -> Int {
-  claim result == all_bits(@bit_fields).size and 0 <= result <= 8 * @value.size
-  claim (result > 0) == (@bit_fields.size > 0)
+  claim result == all_bits(bit_fields_in(self)).size and 0 <= result <= 8 * @value.size
+  claim (result > 0) == @is_pack()
 
-  @bit_fields.sum(field => field.bits.size)
+  @bit_fields().sum(field => field.bits.size)
 }
 
 // A bit field's bits are in its pack's bytes, right after those of the fields before it.
 pub proof fn bits_in_pack(pack: Field, at: Int) {
-  require 0 <= at < pack.bit_fields.size
+  require 0 <= at < bit_fields_in(pack).size
 
-  spec start = all_bits(pack.bit_fields[..at]).size
-  spec bits = pack.bit_fields[at].bits
+  spec start = all_bits(bit_fields_in(pack)[..at]).size
+  spec bits = bit_fields_in(pack)[at].bits
   claim start + bits.size <= 8 * pack.value.size
   claim every i, bit in bits { is_set(pack.value, start + i) == bit }
 }
@@ -71,7 +78,7 @@ pub type Plant {
   // place of its members, so a bit command may be on no station's list.
   pub readonly commands: List<Field>,
   pub readonly stations: List<Station>,
-  pub readonly packs: Map<CommandId, List<CommandId>>,  // The members of each pack of several.
+  pub readonly packs_of_several: Map<CommandId, List<CommandId>>,  // The members of each.
 
   // The message's size if every station had bytes of its own for each field on its list. Every
   // offset is within it, so none can overflow.
@@ -79,22 +86,22 @@ pub type Plant {
 }
   // A station only lists commands that exist, and none of them twice.
   claim every station in @stations { is_command_list(station.commands, @commands.size) }
-  claim every id, members in @packs { is_pack_of(@commands, id, members) }
+  claim every id, members in @packs_of_several { is_pack_of(@commands, id, members) }
   claim @size_without_reuse == listed_size(@commands, @stations)
 
 // Returns none if the fields add up to more than an Int can hold.
 pub fn Plant.of(
   take commands: List<Field>,
   take stations: List<Station>,
-  take packs: Map<CommandId, List<CommandId>> = Map(),
+  take packs_of_several: Map<CommandId, List<CommandId>> = Map(),
 ) -> Plant? {
   proved require every station in stations { is_command_list(station.commands, commands.size) }
-  proved require every id, members in packs { is_pack_of(commands, id, members) }
+  proved require every id, members in packs_of_several { is_pack_of(commands, id, members) }
   claim (result is none) == (listed_size(commands, stations) > Int.max_value())
   claim if result is some(plant) {
     plant.commands == old commands
       and plant.stations == old stations
-      and identical(plant.packs, old packs)
+      and identical(plant.packs_of_several, old packs_of_several)
   }
 
   var size = 0
@@ -103,14 +110,14 @@ pub fn Plant.of(
     for reading in station.readings { size = try size.checked_add(reading.value.size) }
   }
 
-  Plant { commands, stations, packs, size_without_reuse: size }
+  Plant { commands, stations, packs_of_several, size_without_reuse: size }
 }
 
 // The declared commands that are sent when this one is.
 pub fn Plant.members(self, id: CommandId) -> List<CommandId> {
-  claim result == members_of(@packs, id)
+  claim result == members_of(@packs_of_several, id)
 
-  @packs.get(id) else [id]
+  @packs_of_several.get(id) else [id]
 }
 
 pub fn total_size(fields: [Field]) -> Int {

@@ -3,8 +3,8 @@ import codec
 import ./layout { Layout, WindowTable }
 import ./plant { BitField, CommandId, Field, Plant, Station }
 import ./rules {
-  all_bits, listed_commands, listed_readings, members_of, reading_bytes, slot_start, slots_taken,
-  windows_used,
+  all_bits, declared_name, listed_commands, listed_readings, members_of, reading_bytes, slot_start,
+  slots_taken, windows_used,
 }
 import ./trace { Rows }
 import ./window { Window }
@@ -24,7 +24,7 @@ pub spec fn size_line(plant: Plant, layout: Layout) -> [u8] {
 
 // How often a declared command is in the message, by itself or in a pack.
 pub spec fn copies_sent(plant: Plant, sent: [CommandId], declared: Int) -> Int {
-  sent.count(id => any member in members_of(plant.packs, id) { member == declared })
+  sent.count(id => any member in members_of(plant.packs_of_several, id) { member == declared })
 }
 
 // A line for each of the first `count` commands that's sent more than once.
@@ -35,10 +35,10 @@ pub spec fn repeat_lines(plant: Plant, layout: Layout, count: Int) -> [u8] {
   if times <= 1 { return earlier }
   earlier
     + "  "
-    + plant.commands[count - 1].name
+    + declared_name(plant.commands[count - 1])
     + " is sent "
     + decimal_with_commas(times)
-    + if plant.commands[count - 1].bit_fields.size > 0 {
+    + if plant.commands[count - 1].kind is :pack(_) {
       " times\n"
     } else {
       " times, to save windows\n"
@@ -107,12 +107,11 @@ pub spec fn shows_bit_field(row: [Text], action: [u8], field: BitField, address:
 
 // Whether these are the one row of a byte field at this offset, or a row for each field of a pack.
 pub spec fn shows_rows(rows: [List<Text>], action: [u8], field: Field, offset: Int) -> Bool {
-  if field.bit_fields.size == 0 {
-    return rows.size == 1 and shows_field(rows[0], action, field.name, offset, field.value)
-  }
-
-  rows.size == field.bit_fields.size and every i, bit_field in field.bit_fields {
-    shows_bit_field(rows[i], action, bit_field, 8 * offset + all_bits(field.bit_fields[..i]).size)
+  match field.kind {
+    :byte_field(name) => rows.size == 1 and shows_field(rows[0], action, name, offset, field.value)
+    :pack(bit_fields) => rows.size == bit_fields.size and every i, bit_field in bit_fields {
+      shows_bit_field(rows[i], action, bit_field, 8 * offset + all_bits(bit_fields[..i]).size)
+    }
   }
 }
 
@@ -177,8 +176,10 @@ pub spec fn pack_lines(kind: [u8], fields: [BitField], offset: Int) -> [u8] {
 }
 
 pub spec fn field_lines(kind: [u8], field: Field, offset: Int) -> [u8] {
-  if field.bit_fields.size > 0 { return pack_lines(kind, field.bit_fields, offset) }
-  address_line(kind, field.name, 8 * offset, 8 * field.value.size)
+  match field.kind {
+    :byte_field(name) => address_line(kind, name, 8 * offset, 8 * field.value.size)
+    :pack(bit_fields) => pack_lines(kind, bit_fields, offset)
+  }
 }
 
 // The lines for the first `count` slots that the controller sends.

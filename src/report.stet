@@ -38,12 +38,14 @@ pub fn summary(plant: Plant, layout: Layout) -> Text {
   for id, times in times_sent {
     invariant text == size_line(plant, layout) + repeat_lines(plant, layout, id)
 
-    if times > 1 {
-      // A bit field is also sent again for being in different packs, so its line gives no reason.
-      command = plant.commands[id]
-      reason = if command.is_pack() { "" } else { ", to save windows" }
-      text.add("  {command.name} is sent {times.with_commas()} times{reason}\n")
-    }
+    if times <= 1 { continue }
+
+    // Only declared commands are counted, so a pack here has one bit field. That's also sent again
+    // for being in different packs, so its line gives no reason.
+    text.add(match plant.commands[id].kind {
+      :byte_field(name) => "  {name} is sent {times.with_commas()} times, to save windows\n"
+      :pack(bit_fields) => "  {bit_fields[0].name} is sent {times.with_commas()} times\n"
+    })
   }
 
   text

@@ -22,6 +22,10 @@ pub spec fn is_set(bytes: [u8], at: Int) -> Bool {
   0 <= at < 8 * bytes.size and ((bytes[at / 8] >> (at % 8)) & 1) == 1
 }
 
+pub spec fn bit_fields_in(field: Field) -> [BitField] {
+  if field.kind is :pack(bit_fields) { bit_fields } else { [] }
+}
+
 pub spec fn all_bits(fields: [BitField]) -> [Bool] { fields.flat_map(field => field.bits) }
 
 // Whether these are the fewest bytes that can hold the bits, with zeros in any that are spare.
@@ -32,7 +36,7 @@ pub spec fn holds_bits(bytes: [u8], bits: [Bool]) -> Bool {
 
 // Whether each bit of each of the pack's fields is at its address, and the spare bits are zeros.
 pub spec fn has_pack_at(bytes: [u8], offset: Int, pack: Field) -> Bool {
-  fields = pack.bit_fields
+  fields = bit_fields_in(pack)
   (every i, field in fields {
     every k, bit in field.bits {
       is_set(bytes, 8 * offset + all_bits(fields[..i]).size + k) == bit
@@ -69,7 +73,7 @@ pub spec fn all_members(packs: Map<CommandId, List<CommandId>>, ids: [CommandId]
 }
 
 pub spec fn bit_fields_of(commands: [Field], id: CommandId) -> [BitField] {
-  if id < commands.size { commands[id].bit_fields } else { [] }
+  if id < commands.size { bit_fields_in(commands[id]) } else { [] }
 }
 
 // Whether the members are bit commands, and the command with this id has just their bit fields.
@@ -78,7 +82,7 @@ pub spec fn is_pack_of(commands: [Field], id: CommandId, members: [CommandId]) -
     and members.size >= 1
     and is_command_list(members, commands.size)
     and (every member in members { bit_fields_of(commands, member).size > 0 })
-    and commands[id].bit_fields == members.flat_map(member => bit_fields_of(commands, member))
+    and bit_fields_in(commands[id]) == members.flat_map(member => bit_fields_of(commands, member))
 }
 
 // What a line of the plant's file declares.
@@ -88,12 +92,19 @@ pub spec fn as_declared(bit_fields: [BitField]) -> [Declared] {
   bit_fields.map(field => Declared.bits(field))
 }
 
+// The name in a declared command's line. Such a command is a byte field or a pack of one.
+pub spec fn declared_name(command: Field) -> [u8] {
+  match command.kind {
+    :byte_field(name) => name
+    :pack(bit_fields) => bit_fields[0].name
+  }
+}
+
 // The fields, with each pack's bit fields in its place.
 pub spec fn unpacked(fields: [Field]) -> [Declared] {
-  fields.flat_map(field => if field.bit_fields.size == 0 {
-    [Declared.bytes(field)]
-  } else {
-    as_declared(field.bit_fields)
+  fields.flat_map(field => match field.kind {
+    :byte_field(_) => [Declared.bytes(field)]
+    :pack(bit_fields) => as_declared(bit_fields)
   })
 }
 
@@ -321,7 +332,7 @@ pub spec fn size_by_lists(plant: Plant) -> Int {
 
 // Where a command is declared. For a pack, that's where the latest-declared of its fields is.
 pub spec fn declared_at(plant: Plant, id: CommandId) -> Int {
-  members_of(plant.packs, id).max() else id
+  members_of(plant.packs_of_several, id).max() else id
 }
 
 // Ties go by id, so a bit field by itself comes first, and then the packs as they're first taken.

@@ -1,6 +1,6 @@
 // Builds small plants from generated values.
 import ./parse
-import ./plant { Plant }
+import ./plant { Field, Plant }
 
 pub type FieldSize = Int where 1 <= it <= 5
 pub type SpareWindows = Int where 0 <= it <= 3
@@ -36,3 +36,8 @@ pub fn plant_text(stations: [StationShape]) -> Text {
 }
 
 pub fn sample_plant(stations: [StationShape]) -> Plant { parse.parse(plant_text(stations)) }
+
+pub fn name_of(byte_field: Field) -> Text {
+  :byte_field(name) = byte_field.kind else panic("a pack has no name")
+  name
+}

@@ -13,8 +13,8 @@ import ./printed {
 import ./proofs/slots { bytes_of_run }
 import ./report { indented_table }
 import ./rules {
-  all_bits, all_exist, are_apart, carries, command_bytes, covers_whole_slots, fits, has_room,
-  is_safe, is_set, selects_all, slot_at, slot_start, slots_taken, slots_under,
+  all_bits, all_exist, are_apart, bit_fields_in, carries, command_bytes, covers_whole_slots, fits,
+  has_room, is_safe, is_set, selects_all, slot_at, slot_start, slots_taken, slots_under,
 }
 import ./window { Window }
 
@@ -152,18 +152,16 @@ fn overlapping(sent: [Placed], bytes: Window) -> [Placed] {
 // A pack's spare bits are in no span.
 fn spans_of(placed: Placed) -> List<Span> {
   proved require fits(placed.bytes, max_list_size), placed.bytes.size == placed.field.value.size
-  claim result.size == max(placed.field.bit_fields.size, 1)
-  claim every i in 0..placed.field.bit_fields.size { is_span_of(result[i], placed, i) }
+  claim result.size == max(bit_fields_in(placed.field).size, 1)
+  claim every i in 0..bit_fields_in(placed.field).size { is_span_of(result[i], placed, i) }
 
   Placed { field, bytes } = placed
   var start = 8 * bytes.offset
-  if not field.is_pack() {
-    return [Span { name: field.name, start, end: 8 * bytes.end() }]
-  }
+  if field.kind is :byte_field(name) { return [Span { name, start, end: 8 * bytes.end() }] }
 
   var spans = List<Span>()
-  for at, bit_field in field.bit_fields {
-    invariant start == 8 * bytes.offset + all_bits(field.bit_fields[..at]).size
+  for at, bit_field in field.bit_fields() {
+    invariant start == 8 * bytes.offset + all_bits(bit_fields_in(field)[..at]).size
 
     end = start + bit_field.bits.size
     spans.push(Span { name: bit_field.name, start, end })
@@ -189,13 +187,18 @@ fn field_rows(action: Str, placed: Placed, value: [u8]) -> Rows {
   claim shows_rows(result, action, placed.field, placed.bytes.offset)
 
   Placed { field, bytes } = placed
-  if not field.is_pack() { return [byte_row(action, field.name, bytes.offset, value)] }
+  if field.kind is :byte_field(name) { return [byte_row(action, name, bytes.offset, value)] }
 
   base = 8 * bytes.offset
   var rows = List<List<Text>>()
   for at, span in spans_of(placed) {
     invariant rows.size == at and every i, row in rows {
-      shows_bit_field(row, action, field.bit_fields[i], base + all_bits(field.bit_fields[..i]).size)
+      shows_bit_field(
+        row,
+        action,
+        bit_fields_in(field)[i],
+        base + all_bits(bit_fields_in(field)[..i]).size,
+      )
     }
 
     proof bits_in_pack(field, at)

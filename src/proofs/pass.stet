@@ -98,9 +98,9 @@ proof fn bytes_have_pack(bytes: [u8], offset: Int, pack: Field) {
   }
 
   // And those have each field's bits in place.
-  prove every i, field in pack.bit_fields {
+  prove every i, field in bit_fields_in(pack) {
     every k, bit in field.bits {
-      is_set(bytes, 8 * offset + all_bits(pack.bit_fields[..i]).size + k) == bit
+      is_set(bytes, 8 * offset + all_bits(bit_fields_in(pack)[..i]).size + k) == bit
     }
   } by {
     bits_in_pack(pack, i)

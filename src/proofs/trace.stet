@@ -42,7 +42,7 @@ proof fn slot_is_on_one_side(plant: Plant, ids: [CommandId], slot: Int, edge: In
 
 // Whether this is the span of the pack's bit field at `at`.
 spec fn is_span_of(span: Span, pack: Placed, at: Int) -> Bool {
-  fields = pack.field.bit_fields
+  fields = bit_fields_in(pack.field)
   0 <= at < fields.size
     and span.name == fields[at].name
     and span.start == 8 * pack.bytes.offset + all_bits(fields[..at]).size
