@@ -9,6 +9,7 @@ import ./printed {
 import ./rules {
   all_bits, all_exist, bit_fields_in, fits, has_room, is_safe, selects_all, slot_start, slots_taken,
 }
+import ./span { spans_of }
 
 const heading = "kind,name,byte,bit,bits\n"
 
@@ -25,7 +26,7 @@ pub fn address_list(plant: Plant, layout: Layout) -> Text {
   for slot, command in sent_commands(plant, layout) {
     invariant text == heading + command_lines(plant, layout.commands, slot)
 
-    text.add(field_rows("command", command))
+    add_rows(edit text, "command", command)
   }
 
   spec commands = text
@@ -34,7 +35,7 @@ pub fn address_list(plant: Plant, layout: Layout) -> Text {
   for at, station in reverse plant.stations {
     invariant text == commands + station_lines(plant, layout, at)
 
-    text.add(reading_rows(station.readings, layout.tables[at]))
+    add_readings(edit text, station.readings, layout.tables[at])
   }
 
   text
@@ -64,40 +65,40 @@ proof fn lines_stay(plant: Plant, sent: [CommandId], count: Int, more: Int) {
   if count < more { lines_stay(plant, sent, count, more - 1) }
 }
 
-fn reading_rows(readings: [Field], table: WindowTable) -> Text {
+fn add_readings(edit text: Text, readings: [Field], table: WindowTable) {
   proved require has_room(table, readings, Int.max_value())
-  claim result == reading_lines(readings, table, readings.size)
+  claim text == old text + reading_lines(readings, table, readings.size)
 
-  var text = ""
-  for reading in readings_in(readings, table) { text.add(field_rows("reading", reading)) }
+  for at, reading in readings_in(readings, table) {
+    invariant text == old text + reading_lines(readings, table, at)
 
-  text
+    add_rows(edit text, "reading", reading)
+  }
 }
 
-// A byte field's one row, or a row for each field of a pack.
-fn field_rows(kind: Str, placed: Placed) -> Text {
+// Adds a byte field's one row, or a row for each field of a pack.
+fn add_rows(edit text: Text, kind: Str, placed: Placed) {
   proved require fits(placed.bytes, Int.max_value()), placed.bytes.size == placed.field.value.size
-  claim result == field_lines(kind, placed.field, placed.bytes.offset)
+  claim text == old text + field_lines(kind, placed.field, placed.bytes.offset)
 
   Placed { field, bytes } = placed
-  if field.kind is :byte_field(name) { return row(kind, name, bytes.offset, 0, 8 * bytes.size) }
+  for at, span in spans_of(field, 0) {
+    invariant text
+      == old text + match field.kind {
+        :byte_field(_) => if at == 0 { "" } else { field_lines(kind, field, bytes.offset) }
+        :pack(bit_fields) => pack_lines(kind, bit_fields[..at], bytes.offset)
+      }
 
-  var text = "", start = 0
-  for at, bit_field in field.bit_fields() {
-    invariant start == all_bits(bit_fields_in(field)[..at]).size
-
-    text.add(row(kind, bit_field.name, bytes.offset + start / 8, start % 8, bit_field.bits.size))
-    start += bit_field.bits.size
+    byte = bytes.offset + span.start / 8
+    add_row(edit text, kind, span.name, byte, span.start % 8, span.end - span.start)
   }
-
-  text
 }
 
-fn row(kind: Str, name: Str, byte: Int, bit: Int, bits: Int) -> Text {
+fn add_row(edit text: Text, kind: Str, name: Str, byte: Int, bit: Int, bits: Int) {
   proved require 0 <= byte, 0 <= bit < 8
-  claim result == address_line(kind, name, 8 * byte + bit, bits)
+  claim text == old text + address_line(kind, name, 8 * byte + bit, bits)
 
-  "{kind},{name_cell(name)},{byte},{bit},{bits}\n"
+  text.add("{kind},{name_cell(name)},{byte},{bit},{bits}\n")
 }
 
 // The csv library won't do here, because it also quotes a name that starts with a byte-order mark.

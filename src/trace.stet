@@ -16,13 +16,11 @@ import ./rules {
   all_bits, all_exist, are_apart, bit_fields_in, carries, command_bytes, covers_whole_slots, fits,
   has_room, is_safe, is_set, selects_all, slot_at, slot_start, slots_taken, slots_under,
 }
+import ./span { Span, spans_of }
 import ./window { Window }
 
 const dump_row_size = 20   // A round number, since the offsets are decimal.
 const max_shown_size = 16  // A longer value is cut short in a table, but is whole in the dumps.
-
-// A byte field or a bit field, and where it starts and ends in the message, counted in bits.
-data Span { name: Str, start: Int, end: Int }
 
 // A byte field's one row of cells, or a row for each field of a pack.
 pub type Rows = List<List<Text>>
@@ -36,7 +34,7 @@ pub fn write_trace<E>(plant: Plant, layout: Layout, add: fn([u8]) fails E) {
   write_dump(pass.message, add)
 
   sent = sent_commands(plant, layout)
-  sent_spans = sent.flat_map(spans_of)
+  sent_spans = sent.flat_map(command => spans_of(command.field, 8 * command.bytes.offset))
   for at, station in plant.stations {
     // No station so far has harmed a command that's still to be taken, or another's readings.
     invariant pass.visited == at and pass.is_intact(plant, layout)
@@ -86,7 +84,7 @@ fn taken_rows(plant: Plant, layout: Layout, received: [u8], sent: [Placed], at: 
     }
 
     proof bytes_of_run(plant, wanted, i, i + 1)
-    rows.push(field_rows("takes", command, received[local..][..command.bytes.size]))
+    rows.push(value_rows("takes", command, received[local..][..command.bytes.size]))
     local += command.bytes.size
   }
 
@@ -101,8 +99,11 @@ fn written_rows(readings: [Field], table: WindowTable, sent: [Span]) -> List<Row
   for i, reading in readings_in(readings, table) {
     invariant shows_readings(rows, "writes", readings[..i], table)
 
-    var written = field_rows("writes", reading, readings[i].value)
-    for row, span in spans_of(reading) { written[row].append(reuse_note(sent, span)) }
+    var written = value_rows("writes", reading, readings[i].value)
+    for row, span in spans_of(reading.field, 8 * reading.bytes.offset) {
+      written[row].append(reuse_note(sent, span))
+    }
+
     rows.push(written)
   }
 
@@ -117,7 +118,7 @@ fn returned_rows(readings: [Field], table: WindowTable, message: [u8]) -> List<R
   for i, reading in readings_in(readings, table) {
     invariant shows_readings(rows, "reads", readings[..i], table)
 
-    rows.push(field_rows("reads", reading, message[reading.bytes.offset..reading.bytes.end()]))
+    rows.push(value_rows("reads", reading, message[reading.bytes.offset..reading.bytes.end()]))
   }
 
   rows
@@ -149,28 +150,6 @@ fn overlapping(sent: [Placed], bytes: Window) -> [Placed] {
   sent[first..end]
 }
 
-// A pack's spare bits are in no span.
-fn spans_of(placed: Placed) -> List<Span> {
-  proved require fits(placed.bytes, max_list_size), placed.bytes.size == placed.field.value.size
-  claim result.size == max(bit_fields_in(placed.field).size, 1)
-  claim every i in 0..bit_fields_in(placed.field).size { is_span_of(result[i], placed, i) }
-
-  Placed { field, bytes } = placed
-  var start = 8 * bytes.offset
-  if field.kind is :byte_field(name) { return [Span { name, start, end: 8 * bytes.end() }] }
-
-  var spans = List<Span>()
-  for at, bit_field in field.bit_fields() {
-    invariant start == 8 * bytes.offset + all_bits(bit_fields_in(field)[..at]).size
-
-    end = start + bit_field.bits.size
-    spans.push(Span { name: bit_field.name, start, end })
-    start = end
-  }
-
-  spans
-}
-
 // The last cell of a reading's row, if it reuses any commands' bits. `sent` is in order.
 fn reuse_note(sent: [Span], reading: Span) -> List<Text> {
   rest = sent[sent.partition_point(command => command.end <= reading.start)..]
@@ -180,7 +159,7 @@ fn reuse_note(sent: [Span], reading: Span) -> List<Text> {
 }
 
 // The rows show `value`, which is what the pass found in the field's bytes.
-fn field_rows(action: Str, placed: Placed, value: [u8]) -> Rows {
+fn value_rows(action: Str, placed: Placed, value: [u8]) -> Rows {
   proved require value == placed.field.value,
     fits(placed.bytes, max_list_size),
     placed.bytes.size == value.size
@@ -191,7 +170,7 @@ fn field_rows(action: Str, placed: Placed, value: [u8]) -> Rows {
 
   base = 8 * bytes.offset
   var rows = List<List<Text>>()
-  for at, span in spans_of(placed) {
+  for at, span in spans_of(field, base) {
     invariant rows.size == at and every i, row in rows {
       shows_bit_field(
         row,

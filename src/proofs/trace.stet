@@ -39,12 +39,3 @@ proof fn slot_is_on_one_side(plant: Plant, ids: [CommandId], slot: Int, edge: In
     slot_start(plant, ids, edge) <= slot_start(plant, ids, slot)
   }
 }
-
-// Whether this is the span of the pack's bit field at `at`.
-spec fn is_span_of(span: Span, pack: Placed, at: Int) -> Bool {
-  fields = bit_fields_in(pack.field)
-  0 <= at < fields.size
-    and span.name == fields[at].name
-    and span.start == 8 * pack.bytes.offset + all_bits(fields[..at]).size
-    and span.end == span.start + fields[at].bits.size
-}
