@@ -44,6 +44,21 @@ pub spec fn CommandStack.can_hold(self, plant: Plant, wanted: [CommandId]) -> Bo
     and @bytes(plant).size + command_bytes(plant, wanted).size <= Int.max_value()
 }
 
+// Whether the stack has grown by nothing but some of `wanted`, and the windows select all of it.
+pub spec fn CommandStack.has_added(
+  self,
+  earlier: CommandStack,
+  plant: Plant,
+  wanted: [CommandId],
+  windows: [Window],
+) -> Bool {
+  @has_true_offsets(plant)
+    and earlier.ids.is_prefix_of(@ids)
+    and @bytes(plant).size <= earlier.bytes(plant).size + command_bytes(plant, wanted).size
+    and selects(plant, @ids, windows, wanted)
+    and every id: CommandId { @ids.has(id) == (earlier.ids.has(id) or wanted.has(id)) }
+}
+
 // Whether the hints are exact, which they can only be if no command has been pushed twice.
 pub spec fn CommandStack.is_indexed(self) -> Bool {
   (every at, id in @ids { @single_at.get(id) == at })
@@ -117,11 +132,8 @@ pub fn CommandStack.add_station(
 ) -> List<Window> {
   proved require @has_true_offsets(plant), wanted.is_empty() or max_windows >= 1
   proved require @can_hold(plant, wanted)
-  claim @has_true_offsets(plant) and (old @ids).is_prefix_of(@ids)
-  claim @bytes(plant).size <= (old self).bytes(plant).size + command_bytes(plant, wanted).size
-  claim selects(plant, @ids, result, wanted)
+  claim @has_added(old self, plant, wanted, result)
   claim result.size <= max(max_windows, 0)
-  claim every id: CommandId { @ids.has(id) == ((old @ids).has(id) or wanted.has(id)) }
 
   // With enough windows, no command is pushed a second time.
   spec is_ample = (old self).is_indexed()
@@ -131,7 +143,7 @@ pub fn CommandStack.add_station(
 
   if wanted.is_empty() { return [] }
 
-  cuts = choose_cuts(wanted.size, @runs_to_share(plant, wanted), max_windows - 1)
+  cuts = choose_cuts(wanted.size, @runs_to_share(plant, wanted), max_windows)
   prove if is_ample {
     every i in 1..wanted.size { cuts[i - 1] or @can_stay_joined(wanted, i) }
   }
@@ -139,61 +151,24 @@ pub fn CommandStack.add_station(
   var windows = List<Window>(), start = 0
   for at, is_cut in cuts {
     invariant 0 <= start <= at and windows.size == cuts[..at].count_of(true)
-    invariant @has_true_offsets(plant) and (old @ids).is_prefix_of(@ids)
-    invariant @bytes(plant).size
-      <= (old self).bytes(plant).size + command_bytes(plant, wanted[..start]).size
-
-    // The windows so far select the commands before the last cut.
-    invariant selects(plant, @ids, windows, wanted[..start])
-    invariant every id: CommandId {
-      @ids.has(id) == ((old @ids).has(id) or wanted[..start].has(id))
-    }
-
-    // The piece that began at `start` has no cut in it yet.
     invariant every i in start..at { not cuts[i] }
+    invariant @has_added(old self, plant, wanted[..start], windows)
     invariant if is_ample { is_partway(old self, self, wanted, start) }
 
-    if is_cut {
-      spec earlier = @ids
-      spec earlier_windows = windows
-      spec before = self
-      proof piece_fits(plant, wanted, start, at + 1)
-      windows.push(@add_window(plant, wanted[start..at + 1]))
-      prove if is_ample { is_partway(old self, self, wanted, at + 1) } by {
-        one_more_piece(old self, before, self, wanted, start, at + 1)
-      }
+    if not is_cut { continue }
 
-      proof one_more_window(
-        plant,
-        earlier,
-        @ids,
-        earlier_windows,
-        windows[windows.size - 1],
-        wanted[..at + 1],
-        start,
-      )
-      start = at + 1
+    spec before = self
+    proof piece_fits(plant, wanted, start, at + 1)
+    window = @add_window(plant, wanted[start..at + 1])
+    proof one_more_window(old self, before, self, plant, wanted[..at + 1], start, windows, window)
+    prove if is_ample { is_partway(old self, self, wanted, at + 1) } by {
+      one_more_piece(old self, before, self, wanted, start, at + 1)
     }
+
+    windows.push(window)
+    start = at + 1
   }
 
-  spec earlier = @ids
-  spec earlier_windows = windows
-  spec before = self
-  proof piece_fits(plant, wanted, start, wanted.size)
-  windows.push(@add_window(plant, wanted[start..]))
-  prove if is_ample { is_partway(old self, self, wanted, wanted.size) } by {
-    one_more_piece(old self, before, self, wanted, start, wanted.size)
-  }
-
-  proof one_more_window(
-    plant,
-    earlier,
-    @ids,
-    earlier_windows,
-    windows[windows.size - 1],
-    wanted,
-    start,
-  )
   windows
 }
 
@@ -232,21 +207,23 @@ fn CommandStack.runs_to_share(self, plant: Plant, wanted: [CommandId]) -> List<S
   runs
 }
 
-// Splits a station's commands so that each run has a window to itself, as far as `max_cuts` allows.
-// The result says, for each command but the last, whether a window ends after it.
-fn choose_cuts(command_count: Int, runs: [SharedRun], max_cuts: Int) -> List<Bool> {
-  proved require command_count > 0
-  claim result.size == command_count - 1
-  claim result.count_of(true) <= max(max_cuts, 0)
+// Splits a station's commands so that each run has a window to itself, as far as `max_windows`
+// allows. The result says, for each command, whether a window ends after it.
+fn choose_cuts(command_count: Int, runs: [SharedRun], max_windows: Int) -> List<Bool> {
+  proved require command_count > 0, max_windows > 0
+  claim result.size == command_count and result[command_count - 1]
+  claim result.count_of(true) <= max_windows
 
-  spec is_ample = max_cuts + 1 >= windows_to_share(command_count, runs.size)
+  spec is_ample = max_windows >= windows_to_share(command_count, runs.size)
   claim if is_ample {
     every i in 1..command_count { result[i - 1] or not has_edge(runs, i) }
   }
 
-  var cuts = List.filled(command_count - 1, false), spare = max_cuts
+  var cuts = List.filled(command_count, false), spare = max_windows - 1
+  cuts[command_count - 1] = true
   for at, run in runs {
-    invariant cuts.size == command_count - 1 and cuts.count_of(true) + spare == max_cuts
+    invariant cuts.size == command_count and cuts[command_count - 1]
+    invariant cuts.count_of(true) + spare == max_windows
     invariant if is_ample {
       every i in 1..command_count { cuts[i - 1] or not has_edge(runs[..at], i) }
     }
@@ -269,11 +246,7 @@ fn choose_cuts(command_count: Int, runs: [SharedRun], max_cuts: Int) -> List<Boo
 // Returns one window that holds all of `wanted`, and pushes whatever that takes.
 fn CommandStack.add_window(edit self, plant: Plant, wanted: [CommandId]) -> Window {
   proved require @has_true_offsets(plant), @can_hold(plant, wanted), wanted.size > 0
-  claim @has_true_offsets(plant) and (old @ids).is_prefix_of(@ids)
-  claim @bytes(plant).size <= (old self).bytes(plant).size + command_bytes(plant, wanted).size
-  claim covers_whole_slots(plant, @ids, result)
-  claim slots_hold(@ids, slots_under(plant, @ids, result), wanted)
-  claim every id: CommandId { @ids.has(id) == ((old @ids).has(id) or wanted.has(id)) }
+  claim @has_added(old self, plant, wanted, [result])
   claim adds_piece(old self, self, wanted)
 
   found = @find_copy(wanted)

@@ -1,25 +1,22 @@
 part of command_stack
 
+// Adding a list's first commands, and then a window for the rest, adds the whole list.
 proof fn one_more_window(
+  first: CommandStack,
+  before: CommandStack,
+  after: CommandStack,
   plant: Plant,
-  ids: [CommandId],
-  longer: [CommandId],
-  windows: [Window],
-  window: Window,
   wanted: [CommandId],
   start: Int,
+  windows: [Window],
+  window: Window,
 ) {
-  require 0 <= start <= wanted.size,
-    ids.is_prefix_of(longer),
-    all_exist(longer, plant.commands.size)
-  require selects(plant, ids, windows, wanted[..start])
-  require covers_whole_slots(plant, longer, window)
-  require slots_hold(longer, slots_under(plant, longer, window), wanted[start..])
-  claim selects(plant, longer, windows + [window], wanted)
-  claim command_bytes(plant, wanted).size
-    == command_bytes(plant, wanted[..start]).size + command_bytes(plant, wanted[start..]).size
+  require 0 <= start <= wanted.size
+  require before.has_added(first, plant, wanted[..start], windows)
+  require after.has_added(before, plant, wanted[start..], [window])
+  claim after.has_added(first, plant, wanted, windows + [window])
 
-  still_selects(plant, ids, longer, windows, wanted[..start])
+  still_selects(plant, before.ids, after.ids, windows, wanted[..start])
 }
 
 proof fn piece_fits(plant: Plant, wanted: [CommandId], start: Int, end: Int) {
