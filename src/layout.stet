@@ -26,11 +26,11 @@ import ./plant { CommandId, Plant, Station, size_without_reuse_is_listed, total_
 import ./proofs/bounds { each_once_is_least, empty_order_sends_lists, one_more_copy, same_order }
 import ./proofs/slots { selected_is_delivered, still_selects }
 import ./rules {
-  all_exist, command_bytes, delivers, fewest_windows, has_ample_windows, has_no_repeats, has_room,
-  is_declared_order, is_needed, is_safe, listed_commands, listed_readings, lists_out_of_reach,
-  needed_commands, peak_need, peak_use, reading_bytes, readings_descend, selects, selects_all,
-  size_by_lists, size_of, size_of_lists, size_with_copies, size_with_readings_apart,
-  spares_commands, spares_readings, windows_used,
+  all_exist, command_bytes, delivers, fewest_windows, fits, has_ample_windows, has_no_repeats,
+  has_room, is_declared_order, is_needed, is_safe, listed_commands, listed_readings,
+  lists_out_of_reach, needed_commands, peak_need, peak_use, reading_bytes, readings_descend,
+  selects, selects_all, size_by_lists, size_of, size_of_lists, size_with_copies,
+  size_with_readings_apart, spares_commands, spares_readings, windows_used,
 }
 import ./window { Window }
 
@@ -46,6 +46,13 @@ pub data Layout {
 }
 
 pub data TooFewWindows { station: Text, needed: Int, supported: Int }
+
+// A layout's size and command windows, as they're worked out from the last station to the first.
+type Draft {
+  size: Int,
+  tables: List<WindowTable>,
+  readings_size: Int,  // That of the stations that are still to be added.
+}
 
 pub fn plan(plant: Plant) -> Layout {
   claim never panics
@@ -190,50 +197,31 @@ fn stack_commands(plant: Plant) -> Layout {
 
   claim every id in result.commands { is_needed(plant, 0, id) }
 
-  var stack = CommandStack.new(), size = 0
-  var tables = List.filled(plant.stations.size, WindowTable { commands: [], readings: none })
-  var readings_size = all_readings_size(plant.stations)
+  var stack = CommandStack.new(), draft = Draft.new(plant, 0)
   for at, station in reverse plant.stations {
-    invariant readings_size == listed_readings(plant.stations[..at])
+    invariant draft.serves(plant, stack.ids, at) and draft.size <= peak_use(plant, at)
     invariant stack.bytes(plant).size <= listed_commands(plant, plant.stations[at..])
-    invariant stack.bytes(plant).size <= size <= peak_use(plant, at)
-    invariant size <= size_with_readings_apart(plant, stack.ids)
-    invariant at == plant.stations.size or listed_readings(plant.stations) <= size
 
-    // The stack holds just what the stations that are done take, and their windows still select it.
-    invariant every i in at..tables.size {
-      selects(plant, stack.ids, tables[i].commands, plant.stations[i].commands)
-    }
-
+    // The stack holds just what the stations that are done take.
     invariant every id: CommandId { stack.ids.has(id) == is_needed(plant, at, id) }
-    invariant if has_ample_windows(plant) { stack.is_indexed() and size == peak_need(plant, at) }
-
-    invariant tables.size == plant.stations.size
-      and every table in tables { table.readings is none }
-    invariant every i in at..tables.size { leaves_room(tables[i], plant.stations, i, size) }
+    invariant if has_ample_windows(plant) {
+      stack.is_indexed() and draft.size == peak_need(plant, at)
+    }
 
     proof sizes_at_station(plant, at)
     prove station.commands.count(id => stack.ids.has(id))
       == station.commands.count(id => is_needed(plant, at + 1, id))
+    spec before = draft
     spec earlier = stack.ids
-    tables[at].commands = stack.add_station(plant, station.commands, station.command_windows())
-    prove every i in at + 1..tables.size {
-      selects(plant, stack.ids, tables[i].commands, plant.stations[i].commands)
-    } by {
-      still_selects(plant, earlier, stack.ids, tables[i].commands, plant.stations[i].commands)
-    }
-
+    windows = stack.add_station(plant, station.commands, station.command_windows())
+    draft.add_station(plant, at, windows, stack.size())
+    proof serves_one_more(plant, at, before, draft, earlier, stack.ids, stack.size())
     prove if has_ample_windows(plant) { stack.bytes(plant).size == needed_commands(plant, at) } by {
       holds_what_is_needed(plant, stack.ids, at)
     }
-
-    // At this station, the message has to hold its commands and those of the later stations, as
-    // well as its readings and those of the earlier ones.
-    size = max(size, stack.size() + readings_size)
-    readings_size -= total_size(station.readings)
   }
 
-  Layout { size, commands: stack.ids, tables }
+  draft.into_layout(stack.ids)
 }
 
 // Sends the commands in `order`, and then a copy of each list that a station's windows can't reach
@@ -254,21 +242,10 @@ fn place_in_order(plant: Plant, order: [CommandId], size_to_beat: Int) -> Layout
 
   proof size_without_reuse_is_listed(plant)
   stack = try CommandStack.of(plant, order, size_to_beat)
-  var sent = ListCopies.after(order, stack.size()), size = stack.size(), needed_end = 0
-  var tables = List.filled(plant.stations.size, WindowTable { commands: [], readings: none })
-  var readings_size = all_readings_size(plant.stations)
+  var sent = ListCopies.after(order, stack.size()), draft = Draft.new(plant, stack.size())
   for at, station in reverse plant.stations {
-    invariant readings_size == listed_readings(plant.stations[..at])
+    invariant draft.serves(plant, sent.ids, at) and draft.size < size_to_beat
     invariant sent.is_sound(plant) and order.is_prefix_of(sent.ids)
-    invariant 0 <= needed_end <= sent.size <= size < size_to_beat
-    invariant size <= size_with_readings_apart(plant, sent.ids)
-    invariant at == plant.stations.size or listed_readings(plant.stations) <= size
-    invariant every i in at..tables.size {
-      selects(plant, sent.ids, tables[i].commands, plant.stations[i].commands)
-    }
-
-    // The stations that are done read below the place where their readings will start.
-    invariant every i in at..tables.size { leaves_room(tables[i], plant.stations, i, size) }
 
     // A list is only copied if it's out of a station's reach.
     invariant sent.size == stack.size() + size_of_lists(plant, sent.lists())
@@ -280,6 +257,8 @@ fn place_in_order(plant: Plant, order: [CommandId], size_to_beat: Int) -> Layout
 
     proof sizes_at_station(plant, at)
     proof one_more_copy(plant, order, sent.lists(), at)
+    spec before = draft
+    spec earlier = sent.ids
     windows: List<Window> = match stack.find_windows(plant, station.commands) {
       some(found) if found.size <= station.command_windows() => {
         proof still_selects(plant, order, sent.ids, found, station.commands)
@@ -288,18 +267,61 @@ fn place_in_order(plant: Plant, order: [CommandId], size_to_beat: Int) -> Layout
       else => [try sent.window_for(plant, station.commands, size_to_beat)]
     }
 
-    // The readings so far go above every command that this station or a later one takes.
-    prove windows.size <= station.command_windows()
-    for window in windows { needed_end = max(needed_end, window.end()) }
-    prove every window in windows { window.end() <= needed_end }
-    if readings_size >= size_to_beat - needed_end { return none }
-    size = max(size, needed_end + readings_size)
-    readings_size -= total_size(station.readings)
-    tables[at].commands = windows
-    prove leaves_room(tables[at], plant.stations, at, size)
+    commands_end = end_of(windows)
+    if draft.readings_size >= size_to_beat - commands_end { return none }
+    draft.add_station(plant, at, windows, commands_end)
+    proof serves_one_more(plant, at, before, draft, earlier, sent.ids, commands_end)
   }
 
-  Layout { size, commands: sent.ids, tables }
+  draft.into_layout(sent.ids)
+}
+
+// Where the highest of these windows ends.
+fn end_of(windows: [Window]) -> Int {
+  proved require every window in windows { fits(window, Int.max_value()) }
+  claim every window in windows { window.end() <= result }
+  claim result == 0 or any window in windows { window.end() == result }
+
+  var end = 0
+  for window in windows { end = max(end, window.end()) }
+  end
+}
+
+fn Draft.new(plant: Plant, size: Int) -> Draft {
+  claim result.size == size and result.readings_size == listed_readings(plant.stations)
+  claim result.tables.size == plant.stations.size
+  claim every table in result.tables { table.readings is none }
+
+  proof size_without_reuse_is_listed(plant)
+  Draft {
+    size,
+    tables: List.filled(plant.stations.size, WindowTable { commands: [], readings: none }),
+    readings_size: all_readings_size(plant.stations),
+  }
+}
+
+// Gives a station its command windows, and makes the message long enough that its readings, and
+// those of the earlier stations, lie above `commands_end`.
+fn Draft.add_station(
+  edit self,
+  plant: Plant,
+  at: Int,
+  take windows: List<Window>,
+  commands_end: Int,
+) {
+  proved require 0 <= at < plant.stations.size, @tables.size == plant.stations.size
+  proved require @readings_size == listed_readings(plant.stations[..at + 1])
+  proved require 0 <= commands_end, commands_end + @readings_size <= Int.max_value()
+  claim @has_added(old self, plant, at, commands_end) and @tables[at].commands == old windows
+
+  proof sizes_at_station(plant, at)
+  @tables[at].commands = windows
+  @size = max(@size, commands_end + @readings_size)
+  @readings_size -= total_size(plant.stations[at].readings)
+}
+
+fn Draft.into_layout(take self, take commands: List<CommandId>) -> Layout {
+  Layout { size: @size, commands, tables: take @tables }
 }
 
 fn all_readings_size(stations: [Station]) -> Int {

@@ -24,6 +24,65 @@ spec fn awaits_readings(plant: Plant, layout: Layout) -> Bool {
     and every i, table in layout.tables { leaves_room(table, plant.stations, i, layout.size) }
 }
 
+// Whether the stations from `first` on have windows that select their commands from `sent`, and
+// the draft has room for what's sent and for their readings, but no more than with no reuse.
+spec fn Draft.serves(self, plant: Plant, sent: [CommandId], first: Int) -> Bool {
+  stations = plant.stations
+  0 <= first <= stations.size
+    and @tables.size == stations.size
+    and @readings_size == listed_readings(stations[..first])
+    and command_bytes(plant, sent).size <= @size <= size_with_readings_apart(plant, sent)
+    and (first == stations.size or listed_readings(stations) <= @size)
+    and (every table in @tables { table.readings is none })
+    and (every i in first..stations.size { leaves_room(@tables[i], stations, i, @size) })
+    and every i in first..stations.size {
+      selects(plant, sent, @tables[i].commands, stations[i].commands)
+    }
+}
+
+// What `Draft.add_station` changes, apart from that station's command windows.
+spec fn Draft.has_added(self, before: Draft, plant: Plant, at: Int, commands_end: Int) -> Bool {
+  0 <= at < plant.stations.size
+    and @size == max(before.size, commands_end + before.readings_size)
+    and @readings_size == listed_readings(plant.stations[..at])
+    and @tables.size == before.tables.size
+    and every i, table in @tables {
+      table.readings == before.tables[i].readings
+        and (i == at or table.commands == before.tables[i].commands)
+    }
+}
+
+// One step of the backward walk, in which the commands that are sent grow from `earlier` to `sent`.
+proof fn serves_one_more(
+  plant: Plant,
+  at: Int,
+  before: Draft,
+  after: Draft,
+  earlier: [CommandId],
+  sent: [CommandId],
+  commands_end: Int,
+) {
+  require before.serves(plant, earlier, at + 1), after.has_added(before, plant, at, commands_end)
+  require all_exist(sent, plant.commands.size), earlier.is_prefix_of(sent)
+  require 0 <= commands_end <= command_bytes(plant, sent).size <= after.size
+
+  spec table = after.tables[at]
+
+  require selects(plant, sent, table.commands, plant.stations[at].commands)
+  require table.commands.size + min(plant.stations[at].readings.size, 1)
+    <= plant.stations[at].max_windows
+  require reads_below(table, commands_end)
+
+  claim after.serves(plant, sent, at)
+
+  sizes_at_station(plant, at)
+  prove every i in at + 1..plant.stations.size {
+    selects(plant, sent, after.tables[i].commands, plant.stations[i].commands)
+  } by {
+    still_selects(plant, earlier, sent, after.tables[i].commands, plant.stations[i].commands)
+  }
+}
+
 // Whether a station's readings are right below those of the station before it.
 spec fn is_stacked(table: WindowTable, stations: [Station], at: Int, message_size: Int) -> Bool {
   if not 0 <= at < stations.size { return false }
