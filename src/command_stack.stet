@@ -68,59 +68,10 @@ pub spec fn CommandStack.is_indexed(self) -> Bool {
 
 pub fn CommandStack.new() -> CommandStack { CommandStack {} }
 
-// Returns a stack of just these commands, if they take fewer bytes than `limit`.
-pub fn CommandStack.of(plant: Plant, ids: [CommandId], limit: Int) -> CommandStack? {
-  proved require all_exist(ids, plant.commands.size)
-  claim if result is some(stack) {
-    stack.has_true_offsets(plant) and stack.ids == ids and stack.bytes(plant).size < limit
-  }
-
-  claim if result is some(stack) and has_no_repeats(ids) { stack.is_indexed() }
-  claim if result is none { limit <= command_bytes(plant, ids).size }
-
-  var stack = CommandStack.new()
-  if limit <= 0 { return none }
-  for id in ids {
-    if plant.commands[id].value.size >= limit - stack.size() { return none }
-    stack.push(plant, id)
-  }
-
-  stack
-}
-
 pub fn CommandStack.size(self) -> Int {
   proved require @offsets.size == @ids.size + 1
 
   @offsets[@ids.size]
-}
-
-// Returns the windows that deliver a station's commands from the stack as it is, if it has them
-// all.
-pub fn CommandStack.find_windows(self, plant: Plant, wanted: [CommandId]) -> List<Window>? {
-  proved require @has_true_offsets(plant)
-  claim if result is some(windows) { selects(plant, @ids, windows, wanted) }
-  claim if wanted.is_empty() { result is some(windows) and windows.is_empty() }
-
-  // If no command is in the stack twice, it finds the fewest windows that will do.
-  claim if @is_indexed() and wanted.all(id => @ids.has(id)) {
-    result is some(windows) and windows.size <= windows_needed(@ids, wanted)
-  }
-
-  var windows = List<Window>(), start = 0
-  while start < wanted.size {
-    invariant if @is_indexed() {
-      windows.size <= range_list(0, start).count(i => starts_window(@ids, wanted, i))
-        and (start == wanted.size or starts_window(@ids, wanted, start))
-    }
-
-    found = @find_copy(wanted[start..])
-    if found.count == 0 { return none }
-    window = @window_onto(plant, found)
-    windows.push(window)
-    start += found.count
-  }
-
-  windows
 }
 
 // Returns the windows that deliver a station's commands, and pushes those that it can't share.

@@ -21,7 +21,7 @@ part proofs/layout
 
 import ./command_order { declared_order, joined_order, part_in_reach, suits_all }
 import ./command_stack { CommandStack }
-import ./list_copies { ListCopies }
+import ./order_with_copies { OrderWithCopies }
 import ./plant { CommandId, Plant, Station, size_without_reuse_is_listed, total_size }
 import ./proofs/bounds { each_once_is_least, empty_order_sends_lists, one_more_copy, same_order }
 import ./proofs/slots { selected_is_delivered, still_selects }
@@ -228,7 +228,7 @@ fn stack_commands(plant: Plant) -> Layout {
 // there. Returns none if the message wouldn't be shorter than `size_to_beat`.
 fn place_in_order(plant: Plant, order: [CommandId], size_to_beat: Int) -> Layout? {
   proved require every station in plant.stations { station.max_windows >= fewest_windows(station) }
-  proved require all_exist(order, plant.commands.size), 0 <= size_to_beat
+  proved require all_exist(order, plant.commands.size)
   claim never panics
   claim terminates
   claim if result is some(layout) {
@@ -240,39 +240,24 @@ fn place_in_order(plant: Plant, order: [CommandId], size_to_beat: Int) -> Layout
   spec is_once = has_no_repeats(order)
   claim if is_once { (result?.size else size_to_beat) <= bound }
 
-  proof size_without_reuse_is_listed(plant)
-  stack = try CommandStack.of(plant, order, size_to_beat)
-  var sent = ListCopies.after(order, stack.size()), draft = Draft.new(plant, stack.size())
-  for at, station in reverse plant.stations {
-    invariant draft.serves(plant, sent.ids, at) and draft.size < size_to_beat
-    invariant sent.is_sound(plant) and order.is_prefix_of(sent.ids)
+  var sent = try OrderWithCopies.of(plant, order), draft = Draft.new(plant, sent.size)
+  for at in reverse 0..plant.stations.size {
+    invariant draft.serves(plant, sent.ids, at) and sent.is_sound(plant) and sent.order == order
+    invariant if is_once { sent.is_frugal(plant) }
 
-    // A list is only copied if it's out of a station's reach.
-    invariant sent.size == stack.size() + size_of_lists(plant, sent.lists())
-    invariant if is_once {
-      every list in sent.lists() { lists_out_of_reach(plant, order).has(list) }
-    }
-
-    invariant if is_once { size_with_readings_apart(plant, sent.ids) <= bound }
+    if draft.size >= size_to_beat { return none }
 
     proof sizes_at_station(plant, at)
-    proof one_more_copy(plant, order, sent.lists(), at)
     spec before = draft
     spec earlier = sent.ids
-    windows: List<Window> = match stack.find_windows(plant, station.commands) {
-      some(found) if found.size <= station.command_windows() => {
-        proof still_selects(plant, order, sent.ids, found, station.commands)
-        found
-      }
-      else => [try sent.window_for(plant, station.commands, size_to_beat)]
-    }
-
+    windows = try sent.add_station(plant, at)
     commands_end = end_of(windows)
-    if draft.readings_size >= size_to_beat - commands_end { return none }
+    if commands_end > Int.max_value() - draft.readings_size { return none }
     draft.add_station(plant, at, windows, commands_end)
     proof serves_one_more(plant, at, before, draft, earlier, sent.ids, commands_end)
   }
 
+  if draft.size >= size_to_beat { return none }
   draft.into_layout(sent.ids)
 }
 
