@@ -11,12 +11,14 @@
 // The free bytes are always in one piece, so none is lost to fragmentation, and a station's
 // readings never need more than one window.
 //
-// A station that's short of windows may need a shared command stacked again among its own. The
-// planner then also tries these, and keeps the shortest message:
+// That's the stacked layout, which `stack_commands` makes. In it, a station that's short of windows
+// may need a shared command stacked again among its own. The planner then also tries these, and
+// keeps the shortest message:
 //
-// - two orders that have each command once, if they suit every station
-// - each different list of commands once
-// - the declared order, and then once more each list that a station can't reach there
+// - `try_each_command_once`: the joined order and the declared order, if they suit every station
+// - `try_each_list_once`: each different list of commands once
+// - `try_order_with_copies`: the declared order, and then once more each list that a station can't
+//   reach there
 part proofs/layout
 
 import ./command_order { declared_order, joined_order, part_in_reach, suits_all }
@@ -27,9 +29,9 @@ import ./proofs/bounds { each_once_is_least, empty_order_sends_lists, one_more_c
 import ./proofs/slots { selected_is_delivered, still_selects }
 import ./rules {
   all_exist, command_bytes, delivers, fewest_windows, fits, has_ample_windows, has_no_repeats,
-  has_room, is_declared_order, is_needed, is_safe, listed_commands, listed_readings,
-  lists_out_of_reach, needed_commands, peak_need, peak_use, reading_bytes, readings_descend,
-  selects, selects_all, size_by_lists, size_of, size_of_lists, size_with_copies,
+  has_room, is_command_list, is_declared_order, is_needed, is_safe, listed_commands,
+  listed_readings, lists_out_of_reach, needed_commands, peak_need, peak_use, reading_bytes,
+  readings_descend, selects, selects_all, size_by_lists, size_of, size_of_lists, size_with_copies,
   size_with_readings_apart, spares_commands, spares_readings, windows_used,
 }
 import ./window { Window }
@@ -126,7 +128,7 @@ fn check_windows(station: Station) {
 
 // Returns a layout that has room for the readings, but no windows for them yet.
 fn place_commands(plant: Plant) -> Layout {
-  proved require every station in plant.stations { station.max_windows >= fewest_windows(station) }
+  proved require can_be_served(plant)
   claim never panics
   claim terminates
   claim awaits_readings(plant, result) and result.size <= peak_use(plant, 0)
@@ -147,13 +149,11 @@ fn place_commands(plant: Plant) -> Layout {
 
   // The earlier layout wins a tie. Commissioned plants rely on their offsets, so a new kind of
   // layout has to be tried last.
-  joined = joined_order(plant)
   declared = declared_order(plant)
-  if suits_all(plant, joined) { try_order(plant, joined, edit best) }
-  if suits_all(plant, declared) { try_order(plant, declared, edit best) }
-  try_order(plant, [], edit best)
-  proof empty_order_sends_lists(plant)
-  try_order(plant, part_in_reach(plant, declared), edit best)
+  try_each_command_once(plant, joined_order(plant), edit best)
+  try_each_command_once(plant, declared, edit best)
+  try_each_list_once(plant, edit best)
+  try_order_with_copies(plant, declared, edit best)
   prove every order: [CommandId] {
     if is_declared_order(plant, order) { order == declared }
   } by {
@@ -163,31 +163,9 @@ fn place_commands(plant: Plant) -> Layout {
   best
 }
 
-fn try_order(plant: Plant, order: [CommandId], edit best: Layout) {
-  proved require every station in plant.stations { station.max_windows >= fewest_windows(station) }
-  proved require all_exist(order, plant.commands.size), awaits_readings(plant, best)
-  claim awaits_readings(plant, best) and (best == old best or best.size < old best.size)
-  claim if has_no_repeats(order) { best.size <= size_with_copies(plant, order) }
-
-  if place_in_order(plant, order, best.size) is some(shorter) { best = shorter }
-}
-
-fn sends_any_again(plant: Plant, sent: [CommandId]) -> Bool {
-  proved require all_exist(sent, plant.commands.size)
-  claim result == not has_no_repeats(sent)
-
-  var is_sent = List.filled(plant.commands.size, false)
-  for id in sent {
-    if is_sent[id] { return true }
-    is_sent[id] = true
-  }
-
-  false
-}
-
 // Places the commands as in the picture above, which works for any plant.
 fn stack_commands(plant: Plant) -> Layout {
-  proved require every station in plant.stations { station.max_windows >= fewest_windows(station) }
+  proved require can_be_served(plant)
   claim never panics
   claim terminates
   claim awaits_readings(plant, result) and result.size <= peak_use(plant, 0)
@@ -224,41 +202,76 @@ fn stack_commands(plant: Plant) -> Layout {
   draft.into_layout(stack.ids)
 }
 
-// Sends the commands in `order`, and then a copy of each list that a station's windows can't reach
-// there. Returns none if the message wouldn't be shorter than `size_to_beat`.
-fn place_in_order(plant: Plant, order: [CommandId], size_to_beat: Int) -> Layout? {
-  proved require every station in plant.stations { station.max_windows >= fewest_windows(station) }
-  proved require all_exist(order, plant.commands.size)
-  claim never panics
-  claim terminates
-  claim if result is some(layout) {
-    awaits_readings(plant, layout) and layout.size < size_to_beat
+fn sends_any_again(plant: Plant, sent: [CommandId]) -> Bool {
+  proved require all_exist(sent, plant.commands.size)
+  claim result == not has_no_repeats(sent)
+
+  var is_sent = List.filled(plant.commands.size, false)
+  for id in sent {
+    if is_sent[id] { return true }
+    is_sent[id] = true
   }
 
-  // It only gives up if the size to beat is within the bound already.
-  spec bound = size_with_copies(plant, order)
-  spec is_once = has_no_repeats(order)
-  claim if is_once { (result?.size else size_to_beat) <= bound }
+  false
+}
 
-  var sent = try OrderWithCopies.of(plant, order), draft = Draft.new(plant, sent.size)
+fn try_each_command_once(plant: Plant, order: [CommandId], edit best: Layout) {
+  proved require can_be_served(plant), awaits_readings(plant, best)
+  proved require all_exist(order, plant.commands.size)
+  claim is_same_or_shorter(plant, old best, best)
+
+  if suits_all(plant, order) { try_shared_order(plant, order, edit best) }
+}
+
+fn try_each_list_once(plant: Plant, edit best: Layout) {
+  proved require can_be_served(plant), awaits_readings(plant, best)
+  claim is_same_or_shorter(plant, old best, best) and best.size <= size_by_lists(plant)
+
+  // With no shared order, every list is out of reach, and so gets a copy.
+  try_shared_order(plant, shared_order: [], edit best)
+  proof empty_order_sends_lists(plant)
+}
+
+fn try_order_with_copies(plant: Plant, order: [CommandId], edit best: Layout) {
+  proved require can_be_served(plant), awaits_readings(plant, best)
+  proved require is_command_list(order, plant.commands.size)
+  claim is_same_or_shorter(plant, old best, best) and best.size <= size_with_copies(plant, order)
+
+  try_shared_order(plant, part_in_reach(plant, order), edit best)
+}
+
+// Sends the commands in `shared_order`, and then a copy of each list that a station's windows can't
+// reach there. That layout replaces `best` if it's shorter.
+fn try_shared_order(plant: Plant, shared_order: [CommandId], edit best: Layout) {
+  proved require can_be_served(plant), awaits_readings(plant, best)
+  proved require all_exist(shared_order, plant.commands.size)
+  claim never panics
+  claim terminates
+  claim is_same_or_shorter(plant, old best, best)
+  claim if has_no_repeats(shared_order) { best.size <= size_with_copies(plant, shared_order) }
+
+  // A layout whose size would overflow is longer than `best`, so it's given up.
+  var sent = OrderWithCopies.of(plant, shared_order) else return
+  var draft = Draft.new(plant, sent.size)
   for at in reverse 0..plant.stations.size {
-    invariant draft.serves(plant, sent.ids, at) and sent.is_sound(plant) and sent.order == order
-    invariant if is_once { sent.is_frugal(plant) }
+    invariant draft.serves(plant, sent.ids, at) and sent.is_sound(plant)
+    invariant sent.order == shared_order
+    invariant if has_no_repeats(shared_order) { sent.is_frugal(plant) }
 
-    if draft.size >= size_to_beat { return none }
+    // A draft only grows, so this saves finishing one that has lost already.
+    if draft.size >= best.size { return }
 
     proof sizes_at_station(plant, at)
     spec before = draft
     spec earlier = sent.ids
-    windows = try sent.add_station(plant, at)
+    windows = sent.add_station(plant, at) else return
     commands_end = end_of(windows)
-    if commands_end > Int.max_value() - draft.readings_size { return none }
+    if commands_end.checked_add(draft.readings_size) is none { return }
     draft.add_station(plant, at, windows, commands_end)
     proof serves_one_more(plant, at, before, draft, earlier, sent.ids, commands_end)
   }
 
-  if draft.size >= size_to_beat { return none }
-  draft.into_layout(sent.ids)
+  if draft.size < best.size { best = draft.into_layout(sent.ids) }
 }
 
 // Where the highest of these windows ends.

@@ -1,5 +1,10 @@
 part of layout
 
+// Whether every station has a window for each direction that it uses.
+spec fn can_be_served(plant: Plant) -> Bool {
+  every station in plant.stations { station.max_windows >= fewest_windows(station) }
+}
+
 // Whether the table's command windows all end at or below `limit`.
 spec fn reads_below(table: WindowTable, limit: Int) -> Bool {
   every window in table.commands { window.offset + window.size <= limit }
@@ -22,6 +27,11 @@ spec fn awaits_readings(plant: Plant, layout: Layout) -> Bool {
     and listed_readings(plant.stations) <= layout.size
     and layout.size <= size_with_readings_apart(plant, layout.commands)
     and every i, table in layout.tables { leaves_room(table, plant.stations, i, layout.size) }
+}
+
+// Whether trying a layout left the best one as it was, or replaced it with a shorter one.
+spec fn is_same_or_shorter(plant: Plant, before: Layout, after: Layout) -> Bool {
+  awaits_readings(plant, after) and (after == before or after.size < before.size)
 }
 
 // Whether the stations from `first` on have windows that select their commands from `sent`, and
