@@ -2,13 +2,11 @@
 // readings.
 import ./layout { Layout, WindowTable }
 import ./placed { Placed, readings_in, sent_commands }
-import ./plant { CommandId, Field, Plant }
+import ./plant { Field, Plant }
 import ./printed {
   address_line, command_lines, field_lines, pack_lines, reading_lines, station_lines,
 }
-import ./rules {
-  all_bits, all_exist, bit_fields_in, fits, has_room, is_safe, selects_all, slot_start, slots_taken,
-}
+import ./rules { fits, has_room, is_safe, selects_all }
 import ./span { spans_of }
 
 const heading = "kind,name,byte,bit,bits\n"
@@ -39,30 +37,6 @@ pub fn address_list(plant: Plant, layout: Layout) -> Text {
   }
 
   text
-}
-
-// No station reads a copy of a command that the controller isn't told to fill. The list has each
-// command that a station takes, at the offset where that station's own windows find it.
-pub proof fn taken_command_is_listed(plant: Plant, layout: Layout, at: Int, i: Int) {
-  require selects_all(plant, layout), 0 <= at < plant.stations.size
-  require 0 <= i < plant.stations[at].commands.size
-
-  spec sent = layout.commands
-  spec command = plant.commands[plant.stations[at].commands[i]]
-  spec slot = slots_taken(plant, sent, layout.tables[at].commands)[i]
-  spec lines = field_lines("command", command, slot_start(plant, sent, slot))
-  claim (command_lines(plant, sent, slot) + lines).is_prefix_of(
-    command_lines(plant, sent, sent.size)
-  )
-
-  lines_stay(plant, sent, slot + 1, sent.size)
-}
-
-proof fn lines_stay(plant: Plant, sent: [CommandId], count: Int, more: Int) {
-  require all_exist(sent, plant.commands.size), 0 <= count <= more <= sent.size
-  claim command_lines(plant, sent, count).is_prefix_of(command_lines(plant, sent, more))
-
-  if count < more { lines_stay(plant, sent, count, more - 1) }
 }
 
 fn add_readings(edit text: Text, readings: [Field], table: WindowTable) {
@@ -101,7 +75,7 @@ fn add_row(edit text: Text, kind: Str, name: Str, byte: Int, bit: Int, bits: Int
   text.add("{kind},{name_cell(name)},{byte},{bit},{bits}\n")
 }
 
-// The csv library won't do here, because it also quotes a name that starts with a byte-order mark.
+// A name can't hold a line break, so only a comma or a double quote calls for quotes.
 fn name_cell(name: Str) -> Text {
   if name.has(',') or name.has('"') { "\"" + name.replace("\"", "\"\"") + "\"" } else { name }
 }

@@ -8,8 +8,8 @@ part proofs/command_stack, proofs/sharing
 import ./plant { CommandId, Plant }
 import ./proofs/slots { bytes_of_run, still_selects, window_onto_run }
 import ./rules {
-  all_exist, command_bytes, covers_whole_slots, has_no_repeats, selects, slots_hold, slots_under,
-  starts_window, windows_needed, windows_to_share,
+  all_exist, command_bytes, covers_whole_slots, has_no_repeats, selects, slots_under,
+  windows_to_share,
 }
 import ./window { Window }
 

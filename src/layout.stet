@@ -25,14 +25,14 @@ import ./command_order { declared_order, joined_order, part_in_reach, suits_all 
 import ./command_stack { CommandStack }
 import ./order_with_copies { OrderWithCopies }
 import ./plant { CommandId, Plant, Station, size_without_reuse_is_listed, total_size }
-import ./proofs/bounds { each_once_is_least, empty_order_sends_lists, one_more_copy, same_order }
+import ./proofs/bounds { each_once_is_least, empty_order_sends_lists, same_order }
 import ./proofs/slots { selected_is_delivered, still_selects }
 import ./rules {
   all_exist, command_bytes, delivers, fewest_windows, fits, has_ample_windows, has_no_repeats,
   has_room, is_command_list, is_declared_order, is_needed, is_safe, listed_commands,
-  listed_readings, lists_out_of_reach, needed_commands, peak_need, peak_use, reading_bytes,
-  readings_descend, selects, selects_all, size_by_lists, size_of, size_of_lists, size_with_copies,
-  size_with_readings_apart, spares_commands, spares_readings, windows_used,
+  listed_readings, needed_commands, peak_need, peak_use, reading_bytes, readings_descend, selects,
+  selects_all, size_by_lists, size_of, size_with_copies, size_with_readings_apart, spares_commands,
+  spares_readings, windows_used,
 }
 import ./window { Window }
 

@@ -8,9 +8,8 @@ import ./plant { CommandId, Plant, Station }
 import ./proofs/bounds { one_more_copy, some_lists }
 import ./proofs/slots { bytes_of_run, still_selects, window_onto_run }
 import ./rules {
-  all_exist, are_neighbors, command_bytes, fewest_windows, fits, has_no_repeats, lists_out_of_reach,
-  selects, size_of_lists, size_with_copies, size_with_readings_apart, slot_at, slot_start,
-  slots_under, slots_taken, starts_window, windows_needed, listed_readings, covers_whole_slots,
+  all_exist, command_bytes, fewest_windows, has_no_repeats, listed_readings, lists_out_of_reach,
+  selects, size_of_lists, size_with_copies, slot_start, starts_window, windows_needed,
 }
 import ./window { Window }
 

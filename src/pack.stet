@@ -4,8 +4,8 @@ part proofs/pack
 import ./bits { max_list_size }
 import ./plant { BitField, CommandId, Field, Plant, Station }
 import ./rules {
-  all_exist, all_members, as_declared, bit_fields_of, ends_after, has_no_repeats, is_command_list,
-  is_pack_of, members_of, trailing_bits, unpacked,
+  all_exist, all_members, as_declared, ends_after, has_no_repeats, is_command_list, is_pack_of,
+  members_of, trailing_bits, unpacked,
 }
 
 // The plant's commands, followed by the packs of several that have been made from them.

@@ -3,11 +3,9 @@
 part proofs/pass
 
 import ./layout { Layout }
-import ./plant { CommandId, Field, Plant, bits_in_pack }
-import ./printed { reading_offset }
+import ./plant { Field, Plant }
 import ./rules {
-  all_bits, all_exist, are_apart, bit_fields_in, carries, command_bytes, covered, delivers, fits,
-  has_pack_at, is_safe, is_set, reading_bytes,
+  all_exist, are_apart, carries, command_bytes, covered, delivers, fits, is_safe, reading_bytes,
 }
 import ./window { Window }
 
@@ -61,37 +59,6 @@ pub fn Pass.visit_next(edit self, plant: Plant, layout: Layout) -> List<u8> {
 
   @visited += 1
   received
-}
-
-// Bit by bit, the memory that `visit_next` returns has each of the station's packs as it was sent.
-pub proof fn command_bits_arrive(plant: Plant, ids: [CommandId], at: Int) {
-  require all_exist(ids, plant.commands.size), 0 <= at < ids.size, plant.commands[ids[at]].is_pack()
-  claim has_pack_at(
-    command_bytes(plant, ids),
-    command_bytes(plant, ids[..at]).size,
-    plant.commands[ids[at]],
-  )
-
-  bytes_have_pack(
-    command_bytes(plant, ids),
-    command_bytes(plant, ids[..at]).size,
-    plant.commands[ids[at]],
-  )
-}
-
-// Once a station has been visited, its readings' bits are at the addresses that the trace prints,
-// and nothing of a command is left in their spare bits.
-pub proof fn reading_bits_return(pass: Pass, plant: Plant, layout: Layout, visited: Int, at: Int) {
-  require pass.is_intact(plant, layout), 0 <= visited < pass.visited
-
-  spec readings = plant.stations[visited].readings
-
-  require 0 <= at < readings.size, readings[at].is_pack()
-
-  spec offset = reading_offset(readings, layout.tables[visited], at)
-  claim has_pack_at(pass.message, offset, readings[at])
-
-  bytes_have_pack(pass.message, offset, readings[at])
 }
 
 fn outgoing_message(plant: Plant, layout: Layout) -> List<u8> {

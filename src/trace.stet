@@ -7,14 +7,12 @@ import ./layout { Layout, WindowTable }
 import ./pass { Pass }
 import ./placed { Placed, is_in_order, is_sent, readings_in, sent_commands }
 import ./plant { CommandId, Field, Plant, bits_in_pack }
-import ./printed {
-  reading_offset, shows_bit_field, shows_commands, shows_field, shows_readings, shows_rows,
-}
+import ./printed { shows_bit_field, shows_commands, shows_field, shows_readings, shows_rows }
 import ./proofs/slots { bytes_of_run }
 import ./report { indented_table }
 import ./rules {
-  all_bits, all_exist, are_apart, bit_fields_in, carries, command_bytes, covers_whole_slots, fits,
-  has_room, is_safe, is_set, selects_all, slot_at, slot_start, slots_taken, slots_under,
+  all_bits, are_apart, bit_fields_in, carries, command_bytes, covers_whole_slots, fits, has_room,
+  is_safe, is_set, selects_all, slot_at, slot_start, slots_taken, slots_under,
 }
 import ./span { Span, spans_of }
 import ./window { Window }

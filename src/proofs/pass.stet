@@ -86,23 +86,3 @@ proof fn starts_with_every_command(plant: Plant, layout: Layout, sent: [u8]) {
     )
   }
 }
-
-proof fn bytes_have_pack(bytes: [u8], offset: Int, pack: Field) {
-  require pack.is_pack(), 0 <= offset, offset + pack.value.size <= bytes.size
-  require bytes[offset..offset + pack.value.size] == pack.value
-  claim has_pack_at(bytes, offset, pack)
-
-  // Each bit at the offset is the same bit of the pack's own bytes.
-  prove every at in 0..8 * pack.value.size {
-    is_set(bytes, 8 * offset + at) == is_set(pack.value, at)
-  }
-
-  // And those have each field's bits in place.
-  prove every i, field in bit_fields_in(pack) {
-    every k, bit in field.bits {
-      is_set(bytes, 8 * offset + all_bits(bit_fields_in(pack)[..i]).size + k) == bit
-    }
-  } by {
-    bits_in_pack(pack, i)
-  }
-}

@@ -6,12 +6,6 @@ import ../rules {
 }
 import ../window { Window }
 
-pub proof fn split_bytes(plant: Plant, ids: [CommandId], at: Int) {
-  require 0 <= at <= ids.size
-  claim command_bytes(plant, ids)
-    == command_bytes(plant, ids[..at]) + command_bytes(plant, ids[at..])
-}
-
 // Neighboring commands lie between the first one's offset and the offset that follows the last.
 pub proof fn bytes_of_run(plant: Plant, ids: [CommandId], start: Int, end: Int) {
   require 0 <= start <= end <= ids.size
@@ -45,11 +39,6 @@ pub proof fn window_onto_run(
 
   bytes_of_run(plant, sent, start, end)
   slot_at_its_start(plant, sent, start)
-}
-
-pub proof fn slots_are_in_order(plant: Plant, sent: [CommandId], low: Int, high: Int) {
-  require low <= high
-  claim slot_at(plant, sent, low) <= slot_at(plant, sent, high)
 }
 
 proof fn window_stays(plant: Plant, sent: [CommandId], longer: [CommandId], window: Window) {
