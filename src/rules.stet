@@ -1,7 +1,18 @@
 // The terms that the claims use. Nothing here is built, and nothing here calls the code it judges.
+//
+//   Lists of commands    what a list of ids may hold
+//   Bits and packs       where a bit lies, where a pack ends and what it holds
+//   Bytes                the fields' values, and which bytes a window delivers
+//   Slots                which commands a window covers, whatever their values
+//   Safety               that nothing is overwritten while it's needed
+//   Counting windows     how many a station uses, needs or finds ample
+//   The declared order   what it is, and which stations can reach it
+//   Lengths              the bounds on the message's length
 import ./layout { Layout, WindowTable }
 import ./plant { BitField, CommandId, Field, Plant, Station }
 import ./window { Window }
+
+// --- Lists of commands ---
 
 pub spec fn has_no_repeats<T: Exact>(items: [T]) -> Bool {
   every j in 0..items.size {
@@ -16,6 +27,8 @@ pub spec fn all_exist(ids: [CommandId], command_count: Int) -> Bool {
 pub spec fn is_command_list(ids: [CommandId], command_count: Int) -> Bool {
   all_exist(ids, command_count) and has_no_repeats(ids)
 }
+
+// --- Bits and packs ---
 
 // Bit 0 is the first byte's lowest.
 pub spec fn is_set(bytes: [u8], at: Int) -> Bool {
@@ -108,17 +121,7 @@ pub spec fn unpacked(fields: [Field]) -> [Declared] {
   })
 }
 
-pub spec fn size_of(commands: [Field], id: Int) -> Int {
-  if 0 <= id < commands.size { commands[id].value.size } else { 0 }
-}
-
-// The sum of every field on every station's list.
-pub spec fn listed_size(commands: [Field], stations: [Station]) -> Int {
-  stations.sum(
-    station => station.commands.sum(id => size_of(commands, id))
-      + station.readings.sum(reading => reading.value.size)
-  )
-}
+// --- Bytes ---
 
 spec fn value_of(plant: Plant, id: CommandId) -> [u8] {
   if id < plant.commands.size { plant.commands[id].value } else { [] }
@@ -144,6 +147,17 @@ pub spec fn delivers(message: [u8], windows: [Window], memory: [u8]) -> Bool {
   (every window in windows { fits(window, message.size) })
     and windows.flat_map(window => covered(message, window)) == memory
 }
+
+// Whether the controller finds these readings in the message, where the table says they are.
+pub spec fn carries(message: [u8], table: WindowTable, readings: [Field]) -> Bool {
+  if table.readings is some(window) {
+    fits(window, message.size) and covered(message, window) == reading_bytes(readings)
+  } else {
+    readings.size == 0
+  }
+}
+
+// --- Slots ---
 
 // The commands in `sent` are packed from offset 0, and a slot is a position in that list. This is
 // the offset at which a slot starts.
@@ -199,6 +213,8 @@ pub spec fn selects_all(plant: Plant, layout: Layout) -> Bool {
       selects(plant, layout.commands, layout.tables[i].commands, station.commands)
     }
 }
+
+// --- Safety ---
 
 pub spec fn are_apart(a: Window, b: Window) -> Bool {
   a.offset + a.size <= b.offset or b.offset + b.size <= a.offset
@@ -260,6 +276,8 @@ pub spec fn readings_descend(tables: [WindowTable]) -> Bool {
   }
 }
 
+// --- Counting windows ---
+
 pub spec fn windows_used(table: WindowTable) -> Int {
   table.commands.size + if table.readings is none { 0 } else { 1 }
 }
@@ -292,43 +310,7 @@ pub spec fn has_ample_windows(plant: Plant) -> Bool {
   }
 }
 
-// The bytes on these stations' lists of commands. A shared command counts on each list that has it.
-pub spec fn listed_commands(plant: Plant, stations: [Station]) -> Int {
-  stations.sum(station => command_bytes(plant, station.commands).size)
-}
-
-pub spec fn listed_readings(stations: [Station]) -> Int {
-  stations.sum(station => reading_bytes(station.readings).size)
-}
-
-// The message's length if it sent these commands, and no reading reused their bytes.
-pub spec fn size_with_readings_apart(plant: Plant, sent: [CommandId]) -> Int {
-  command_bytes(plant, sent).size + listed_readings(plant.stations)
-}
-
-// These stations' lists of commands, leaving out any that has the same commands in the same order
-// as an earlier one.
-pub spec fn different_lists(stations: [Station]) -> [[CommandId]] {
-  claim every station in stations { result.has(station.commands) }
-  claim every list in result {
-    any station in stations { station.commands == list }
-  }
-
-  claim has_no_repeats(result)
-
-  last = stations.last() else return []
-  earlier = different_lists(stations[..stations.size - 1])
-  if earlier.has(last.commands) { earlier } else { earlier + [last.commands] }
-}
-
-pub spec fn size_of_lists(plant: Plant, lists: [[CommandId]]) -> Int {
-  lists.sum(list => command_bytes(plant, list).size)
-}
-
-// The message's length if it sent each different list once, and no reading reused their bytes.
-pub spec fn size_by_lists(plant: Plant) -> Int {
-  size_of_lists(plant, different_lists(plant.stations)) + listed_readings(plant.stations)
-}
+// --- The declared order ---
 
 // Where a command is declared. For a pack, that's where the latest-declared of its fields is.
 pub spec fn declared_at(plant: Plant, id: CommandId) -> Int {
@@ -376,6 +358,58 @@ pub spec fn lists_out_of_reach(plant: Plant, order: [CommandId]) -> [[CommandId]
   different_lists(plant.stations.filter(station => not can_reach(order, station)))
 }
 
+// --- Lengths ---
+
+pub spec fn size_of(commands: [Field], id: Int) -> Int {
+  if 0 <= id < commands.size { commands[id].value.size } else { 0 }
+}
+
+// The sum of every field on every station's list.
+pub spec fn listed_size(commands: [Field], stations: [Station]) -> Int {
+  stations.sum(
+    station => station.commands.sum(id => size_of(commands, id))
+      + station.readings.sum(reading => reading.value.size)
+  )
+}
+
+// The bytes on these stations' lists of commands. A shared command counts on each list that has it.
+pub spec fn listed_commands(plant: Plant, stations: [Station]) -> Int {
+  stations.sum(station => command_bytes(plant, station.commands).size)
+}
+
+pub spec fn listed_readings(stations: [Station]) -> Int {
+  stations.sum(station => reading_bytes(station.readings).size)
+}
+
+// The message's length if it sent these commands, and no reading reused their bytes.
+pub spec fn size_with_readings_apart(plant: Plant, sent: [CommandId]) -> Int {
+  command_bytes(plant, sent).size + listed_readings(plant.stations)
+}
+
+// These stations' lists of commands, leaving out any that has the same commands in the same order
+// as an earlier one.
+pub spec fn different_lists(stations: [Station]) -> [[CommandId]] {
+  claim every station in stations { result.has(station.commands) }
+  claim every list in result {
+    any station in stations { station.commands == list }
+  }
+
+  claim has_no_repeats(result)
+
+  last = stations.last() else return []
+  earlier = different_lists(stations[..stations.size - 1])
+  if earlier.has(last.commands) { earlier } else { earlier + [last.commands] }
+}
+
+pub spec fn size_of_lists(plant: Plant, lists: [[CommandId]]) -> Int {
+  lists.sum(list => command_bytes(plant, list).size)
+}
+
+// The message's length if it sent each different list once, and no reading reused their bytes.
+pub spec fn size_by_lists(plant: Plant) -> Int {
+  size_of_lists(plant, different_lists(plant.stations)) + listed_readings(plant.stations)
+}
+
 // The message's length if it sent the order and then those lists, and no reading reused any bytes.
 pub spec fn size_with_copies(plant: Plant, order: [CommandId]) -> Int {
   size_with_readings_apart(plant, order) + size_of_lists(plant, lists_out_of_reach(plant, order))
@@ -406,13 +440,4 @@ pub spec fn peak_need(plant: Plant, first: Int) -> Int {
   if not 0 <= first < plant.stations.size { return 0 }
   needed = needed_commands(plant, first) + listed_readings(plant.stations[..first + 1])
   max(needed, peak_need(plant, first + 1))
-}
-
-// Whether the controller finds these readings in the message, where the table says they are.
-pub spec fn carries(message: [u8], table: WindowTable, readings: [Field]) -> Bool {
-  if table.readings is some(window) {
-    fits(window, message.size) and covered(message, window) == reading_bytes(readings)
-  } else {
-    readings.size == 0
-  }
 }
