@@ -3,6 +3,9 @@
 
 Commissioned plants rely on their offsets. These plants are small and short of windows, so that
 different layouts often tie. For each, offsets.txt has the length and a checksum of the report.
+
+The record was printed by the program as it was at commit ec52389, which added the file, before the
+planner could copy whole lists. Making it again from a later build would hide offsets that moved.
 """
 import os
 import random
@@ -11,7 +14,12 @@ import zlib
 from pathlib import Path
 
 
-def random_plant(rng):
+def next_recorded_plant(rng):
+    """Draws the plants that offsets.txt is about, so neither the draws nor their order may change.
+
+    That's why this doesn't use replay.py's random plants, which are free to change.
+    """
+
     def below(limit):
         return int(rng.random() * limit)  # Python only promises that random() stays the same.
 
@@ -41,7 +49,7 @@ if __name__ == "__main__":
     records = Path(__file__).with_name("offsets.txt").read_text().split()
     assert len(records) == 1000
     for record in records:
-        text = random_plant(rng)
+        text = next_recorded_plant(rng)
         length, checksum = length_and_checksum(text)
         if length >= int(record.split(":")[0]):
             assert f"{length}:{checksum}" == record, text

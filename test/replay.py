@@ -7,7 +7,8 @@ having the right value. It then plays the controller from the address list alone
 send the first dump and to find every reading in the second.
 
 A byte field's value is bytes here, and a bit field's is a string of binary digits. A block is a
-tuple of the fields that are placed together: one byte field, or a pack.
+tuple of the fields that are placed together: one byte field, or a pack. `values` always gives each
+field's value by its full name, and `contents` gives each block's bytes.
 
 replay_large.py runs the same checks on plants of up to 100,000 stations.
 """
@@ -15,9 +16,13 @@ import csv
 import os
 import random
 import subprocess
-from collections import Counter, defaultdict, deque, namedtuple
+from collections import defaultdict, deque, namedtuple
 
 Station = namedtuple("Station", "name max_windows commands readings")
+# Its stations list blocks, in place of their fields.
+PackedPlant = namedtuple("PackedPlant", "stations contents values")
+# `takes` and `writes` have each station's blocks, each with its start and end in the message.
+Layout = namedtuple("Layout", "size takes writes")
 
 TINY_SIZES = [1, 2, 3, 4]
 # These fall on both sides of where a value is cut short, a dump wraps and a number gets a comma.
@@ -28,7 +33,20 @@ MIXED_BITS = MIXED_SIZES + [str(count) for count in range(1, 33)]
 # The address list has to quote the names of some stations' fields.
 NAME_ENDINGS = ["", "", ",east", '"', ";a"]
 
-seen = Counter()  # How often each of the rarer cases was checked.
+# The random plants have to bring up each of these often enough to test it.
+RARE_CASES = [
+    "a bit field that runs on",
+    "a bit field that's sent again",
+    "a command that's sent again",
+    "a name that's quoted",
+    "a pack that's shared",
+    "a reading over several commands",
+    "a refusal",
+    "a value that's cut short",
+    "spare bits over a command",
+    "the declared order with copies",
+]
+seen = dict.fromkeys(RARE_CASES, 0)
 
 
 def fewest_windows(commands, readings):
@@ -117,12 +135,12 @@ def block_bytes(block, values):
 
 
 def packed(stations, values):
-    """Returns the stations with blocks in place of their fields, and each block's bytes."""
     stations = [
         s._replace(commands=blocks_of(s.commands, values), readings=blocks_of(s.readings, values))
         for s in stations
     ]
-    return stations, {b: block_bytes(b, values) for s in stations for b in s.commands + s.readings}
+    contents = {b: block_bytes(b, values) for s in stations for b in s.commands + s.readings}
+    return PackedPlant(stations, contents, values)
 
 
 def spans(block, offset, values):
@@ -206,39 +224,127 @@ class Report:
         seen["a reading over several commands"] += len(overwritten) > 1
 
 
-def place(fields, offsets, values):
+def place(blocks, offsets, contents):
     """Splits a station's memory into its blocks, and gives each one's start and end."""
     placed, local = [], 0
-    for field in fields:
-        start, size = offsets[local], len(values[field])
-        assert offsets[local : local + size] == list(range(start, start + size)), field
-        placed.append((field, start, start + size))
+    for block in blocks:
+        start, size = offsets[local], len(contents[block])
+        assert offsets[local : local + size] == list(range(start, start + size)), block
+        placed.append((block, start, start + size))
         local += size
-    assert local == len(offsets), fields
+    assert local == len(offsets), blocks
     return placed
 
 
-def shortest_possible(stations, values):
+def read_layout(report, plant, size):
+    report.expect("Window tables")
+    takes, writes = [], []
+    for station in plant.stations:
+        commands, readings = report.window_table(station, size)
+        assert set(commands).isdisjoint(readings), station
+        takes.append(place(station.commands, commands, plant.contents))
+        writes.append(place(station.readings, readings, plant.contents))
+    return Layout(size, takes, writes)
+
+
+class Copies:
+    """The copies of the commands that the stations' windows find in the message.
+
+    A byte's label is its block, and where that copy of the block starts. A bit's is its field, and
+    where that copy of the field starts.
+    """
+
+    def __init__(self, plant, layout):
+        self.byte_labels, self.bit_labels = [None] * layout.size, [None] * (8 * layout.size)
+        self.block_starts, self.field_starts = defaultdict(set), defaultdict(set)
+        for taken in layout.takes:
+            for block, start, end in taken:
+                if start in self.block_starts[block]:
+                    seen["a pack that's shared"] += len(block) > 1
+                    continue
+                self.byte_labels[start:end] = [(block, start)] * (end - start)
+                self.block_starts[block].add(start)
+                for field, low, high in spans(block, start, plant.values):
+                    self.bit_labels[low:high] = [(field, low)] * (high - low)
+                    self.field_starts[field].add(low)
+
+    def blocks(self):
+        """Each copy's block, by rising address."""
+        return [label[0] for label in dict.fromkeys(self.byte_labels) if label]
+
+    def fields_under(self, low, high):
+        """The field of each copy that has any of these bits."""
+        return [label[0] for label in dict.fromkeys(self.bit_labels[low:high]) if label]
+
+
+def sent_again_lines(copies, values):
+    lines = []
+    for field, value in values.items():
+        if (times := len(copies.field_starts.get(field, ()))) > 1:
+            reason = "" if is_bits(value) else ", to save windows"
+            lines.append(f"{field} is sent {times:,} times{reason}")
+            seen[f"a {'bit field' if is_bits(value) else 'command'} that's sent again"] += 1
+    return lines
+
+
+def play_pass(report, plant, layout, copies):
+    """Checks the trace, and returns the message as it's sent and as it comes back."""
+    stations, contents, values = plant
+    report.expect("", "One pass", "The controller sends")
+    sent = report.dump(layout.size)
+    message, labels = bytearray(sent), list(copies.byte_labels)
+    assert not any(byte for byte, label in zip(message, labels) if label is None)
+
+    def expect_intact(action, placed):
+        for block, start, end in placed:
+            assert message[start:end] == contents[block], block
+            assert labels[start:end] == [(block, start)] * (end - start), block
+            for field, low, _ in spans(block, start, values):
+                report.expect_row(action, field, low, values[field])
+
+    for station, taken, written in zip(stations, layout.takes, layout.writes):
+        report.expect(f"At {station.name}")
+        expect_intact("takes", taken)
+        for block, start, end in written:
+            for field, low, high in spans(block, start, values):
+                overwritten = copies.fields_under(low, high)
+                report.expect_row("writes", field, low, values[field], overwritten)
+            seen["spare bits over a command"] += any(copies.bit_labels[high : 8 * end])
+            message[start:end] = contents[block]
+            labels[start:end] = [(block, start)] * (end - start)
+
+    report.expect("The controller gets back")
+    assert report.dump(layout.size) == message
+    for written in layout.writes:
+        expect_intact("reads", written)
+    return sent, message
+
+
+def size_of(blocks, contents):
+    return sum(len(contents[block]) for block in blocks)
+
+
+def shortest_possible(stations, contents):
     """The most that's needed at one station, with each command counted once."""
     needed, commands_size, shortest = set(), 0, 0
-    readings_size = sum(len(values[field]) for s in stations for field in s.readings)
+    readings_size = size_of((block for s in stations for block in s.readings), contents)
     for station in reversed(stations):
-        commands_size += sum(len(values[field]) for field in set(station.commands) - needed)
+        commands_size += size_of(set(station.commands) - needed, contents)
         needed.update(station.commands)
         shortest = max(shortest, commands_size + readings_size)
-        readings_size -= sum(len(values[field]) for field in station.readings)
+        readings_size -= size_of(station.readings, contents)
     return shortest
 
 
-def size_of_lists(stations, values):
-    """Each different list of commands once."""
-    lists = {tuple(s.commands) for s in stations}
-    return sum(len(values[block]) for blocks in lists for block in blocks)
+def each_list_once(stations):
+    """The blocks of each different list of commands, from the last station's to the first's."""
+    lists = dict.fromkeys(tuple(s.commands) for s in reversed(stations))
+    return [block for blocks in lists for block in blocks]
 
 
-def declared_order(stations, field_values):
+def declared_order(stations, values):
     """A pack comes where its latest field is declared. In a tie, a lone field comes first."""
-    line = {field: at for at, field in enumerate(sorted(field_values, key=lambda f: "/" in f))}
+    line = {field: at for at, field in enumerate(sorted(values, key=lambda f: "/" in f))}
     blocks = dict.fromkeys(block for s in stations for block in s.commands)
     return sorted(blocks, key=lambda block: (max(map(line.get, block)), len(block) > 1))
 
@@ -247,12 +353,22 @@ def out_of_reach(stations, order):
     """The stations whose windows can't reach their commands in this order."""
     slot = {block: at for at, block in enumerate(order)}
 
-    def windows_needed(station):
-        slots = [slot[block] for block in station.commands]
+    def can_reach(station):
+        slots = list(map(slot.get, station.commands))
+        if None in slots:
+            return False
         joins = sum(low + 1 == high for low, high in zip(slots, slots[1:]))
-        return len(slots) - joins + bool(station.readings)
+        return len(slots) - joins + bool(station.readings) <= station.max_windows
 
-    return [s for s in stations if windows_needed(s) > s.max_windows]
+    return [s for s in stations if not can_reach(s)]
+
+
+def order_with_copies(stations, order, odd_ones):
+    """The part of the order that the other stations take, and the copies that have to follow it."""
+    odd_names = {s.name for s in odd_ones}
+    in_reach = {block for s in stations if s.name not in odd_names for block in s.commands}
+    shared_part = [block for block in order if block in in_reach]
+    return shared_part, each_list_once(out_of_reach(odd_ones, shared_part))
 
 
 def tightest_fit(takes, writes):
@@ -300,101 +416,53 @@ def play_controller(rows, values, sent, returned):
     assert message == sent
 
 
-def check(stations, field_values):
-    """Checks the report and the list, and returns how many bytes too long the message is."""
-    text = plant_text(stations, field_values)
-    result = run(text)
-    stations, values = packed(stations, field_values)
-    assert (result.returncode, result.stderr) == (0, ""), result.stderr
-    report = Report(result.stdout)
+def check_length(plant, layout, sent_blocks):
+    """Checks the bounds on the message's length, and returns how many bytes too long it is."""
+    stations, contents, values = plant
+    size = layout.size
+    readings_size = size_of((block for s in stations for block in s.readings), contents)
+    order = declared_order(stations, values)
+    odd_ones = out_of_reach(stations, order)
+    assert size <= size_of(each_list_once(stations), contents) + readings_size
+    assert size <= size_of(order + each_list_once(odd_ones), contents) + readings_size
+    assert size <= size_of(sent_blocks, contents) + readings_size
+    assert size == tightest_fit(layout.takes, layout.writes)
 
-    listed = sum(len(values[field]) for s in stations for field in s.commands + s.readings)
+    excess = size - shortest_possible(stations, contents)
+    assert excess >= 0
+
+    # A message with copies is too long by no more than those copies. The only way to exceed that is
+    # to send exactly the declared order with copies, whose shared part can hold used-up bytes.
+    extra = size_of(sent_blocks, contents) - size_of(order, contents)
+    shared_part, copied = order_with_copies(stations, order, odd_ones)
+    if 0 < extra < excess:
+        assert sent_blocks == shared_part + copied
+        assert excess <= extra + size_of(shared_part, contents)
+    if shared_part and copied:
+        seen["the declared order with copies"] += sent_blocks == shared_part + copied
+    return excess
+
+
+def check(stations, values):
+    """Checks the report and the list, and returns how many bytes too long the message is."""
+    text = plant_text(stations, values)
+    result = run(text)
+    assert (result.returncode, result.stderr) == (0, ""), result.stderr
+    report, plant = Report(result.stdout), packed(stations, values)
+
+    listed = size_of((b for s in plant.stations for b in s.commands + s.readings), plant.contents)
     size, sent_again = report.summary(listed)
     assert size <= listed
 
-    report.expect("Window tables")
-    takes, writes = [], []
-    for station in stations:
-        commands, readings = report.window_table(station, size)
-        assert set(commands).isdisjoint(readings), station
-        takes.append(place(station.commands, commands, values))
-        writes.append(place(station.readings, readings, values))
+    layout = read_layout(report, plant, size)
+    copies = Copies(plant, layout)
+    assert sent_again == sent_again_lines(copies, values)
 
-    # A byte's label is its block, and where that copy of the block starts. A bit's is its field,
-    # and where that copy of the field starts.
-    sent_labels, sent_bits = [None] * size, [None] * (8 * size)
-    copies, field_copies = defaultdict(set), defaultdict(set)
-    for placed in takes:
-        for block, start, end in placed:
-            if start in copies[block]:
-                seen["a pack that's shared"] += len(block) > 1
-                continue
-            sent_labels[start:end] = [(block, start)] * (end - start)
-            copies[block].add(start)
-            for field, low, high in spans(block, start, field_values):
-                sent_bits[low:high] = [(field, low)] * (high - low)
-                field_copies[field].add(low)
-
-    expected = []
-    for field, value in field_values.items():
-        if (times := len(field_copies.get(field, ()))) > 1:
-            reason = "" if is_bits(value) else ", to save windows"
-            expected.append(f"{field} is sent {times:,} times{reason}")
-            seen[f"a {'bit field' if is_bits(value) else 'command'} that's sent again"] += 1
-    assert sent_again == expected
-
-    report.expect("", "One pass", "The controller sends")
-    sent = report.dump(size)
-    message, labels = bytearray(sent), list(sent_labels)
-    assert not any(byte for byte, label in zip(message, labels) if label is None)
-
-    def expect_intact(action, placed):
-        for block, start, end in placed:
-            assert message[start:end] == values[block], block
-            assert labels[start:end] == [(block, start)] * (end - start), block
-            for field, low, _ in spans(block, start, field_values):
-                report.expect_row(action, field, low, field_values[field])
-
-    for station, taken, written in zip(stations, takes, writes):
-        report.expect(f"At {station.name}")
-        expect_intact("takes", taken)
-        for block, start, end in written:
-            for field, low, high in spans(block, start, field_values):
-                overwritten = [label[0] for label in dict.fromkeys(sent_bits[low:high]) if label]
-                report.expect_row("writes", field, low, field_values[field], overwritten)
-            seen["spare bits over a command"] += any(sent_bits[high : 8 * end])
-            message[start:end], labels[start:end] = values[block], [(block, start)] * (end - start)
-
-    report.expect("The controller gets back")
-    assert report.dump(size) == message
-    for written in writes:
-        expect_intact("reads", written)
+    sent, returned = play_pass(report, plant, layout, copies)
     assert not report.lines, report.lines[0]
 
-    play_controller(check_address_list(text, report, field_values), field_values, sent, message)
-
-    readings_size = sum(len(values[block]) for s in stations for block in s.readings)
-    assert size <= size_of_lists(stations, values) + readings_size
-    order = declared_order(stations, field_values)
-    odd_ones = out_of_reach(stations, order)
-    each_once = sum(len(values[block]) for block in order)
-    assert size <= each_once + size_of_lists(odd_ones, values) + readings_size
-
-    excess = size - shortest_possible(stations, values)
-    assert excess >= 0 and size == tightest_fit(takes, writes)
-    extra = sum((len(starts) - 1) * len(values[block]) for block, starts in copies.items())
-    assert size <= each_once + extra + readings_size
-
-    # Only copies make the stacks too long. The declared order can also hold on to used-up bytes.
-    odd_names = {s.name for s in odd_ones}
-    in_reach = {block for s in stations if s.name not in odd_names for block in s.commands}
-    shared_part = [block for block in order if block in in_reach]
-    sent_blocks = [label[0] for label in dict.fromkeys(sent_labels) if label]
-    if odd_ones and shared_part and sent_blocks[: len(shared_part)] == shared_part:
-        seen["the declared order with copies"] += 1
-    elif extra:
-        assert excess <= extra
-    return excess
+    play_controller(check_address_list(text, report, values), values, sent, returned)
+    return check_length(plant, layout, copies.blocks())
 
 
 def check_with_spare_windows(stations, values):
@@ -433,4 +501,5 @@ if __name__ == "__main__":
         check_refusal(rng, *plant)
     for sizes in [TINY_SIZES, NARROW_BITS, ["4", "4", "12", 1]] * 200:
         check(*plant_of_few_kinds(rng, station_count=rng.randint(2, 16), sizes=sizes))
-    assert len(seen) == 10 and min(seen.values()) >= 100, seen
+    for case in RARE_CASES:
+        assert seen[case] >= 100, f"{case} came up only {seen[case]} times"
