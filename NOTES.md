@@ -41,9 +41,8 @@ Rules 4 and 6 count packs in place of bit fields.
 - The planner needn't search for the shortest layout, even if giving a station another window then
   sometimes lengthens the message. A station that can't spare a window for every shared command
   shares the runs with the most bytes first.
-- In the declared order, a pack comes where the latest-declared of its fields does. If several packs
-  have that place, one with just that field comes first. The others follow in the order of the first
-  station that takes each.
+- If several packs have the same place in the declared order, one with just the field that's
+  declared there comes first. The others follow in the order of the first station that takes each.
 
 ### What's printed
 - In the trace's rows, a value of more than 16 bytes is cut short with `...`. The dumps have it whole.
@@ -51,4 +50,4 @@ Rules 4 and 6 count packs in place of bit fields.
   with no reason. These lines and the byte commands' go together, in the order declared.
 - An "over" note names the commands with a bit that the reading's own bits replace, by rising
   address. Spare bits count on neither side. A command is named once for each copy that's replaced.
-- The address list's numbers are in plain decimal, and a name that starts with `=` is left as it is.
+- The address list's numbers are in plain decimal.
