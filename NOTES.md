@@ -45,7 +45,8 @@ Rules 4 and 6 count packs in place of bit fields.
   declared there comes first. The others follow in the order of the first station that takes each.
 
 ### What's printed
-- In the trace's rows, a value of more than 16 bytes is cut short with `...`. The dumps have it whole.
+- In the trace's rows, a value of more than 16 bytes is cut short with `...`. The dumps have it
+  whole.
 - A bit field that's in the message more than once, for whatever cause, gets a "sent N times" line
   with no reason. These lines and the byte commands' go together, in the order declared.
 - An "over" note names the commands with a bit that the reading's own bits replace, by rising

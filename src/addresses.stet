@@ -43,11 +43,7 @@ fn add_readings(edit text: Text, readings: [Field], table: WindowTable) {
   proved require has_room(table, readings, Int.max_value())
   claim text == old text + reading_lines(readings, table, readings.size)
 
-  for at, reading in readings_in(readings, table) {
-    invariant text == old text + reading_lines(readings, table, at)
-
-    add_rows(edit text, "reading", reading)
-  }
+  for reading in readings_in(readings, table) { add_rows(edit text, "reading", reading) }
 }
 
 // Adds a byte field's one row, or a row for each field of a pack.

@@ -95,6 +95,8 @@ pub fn CommandStack.add_station(
   if wanted.is_empty() { return [] }
 
   cuts = choose_cuts(wanted.size, @runs_to_share(plant, wanted), max_windows)
+
+  // With ample windows, commands only share a window if that needs no second copy.
   prove if is_ample {
     every i in 1..wanted.size { cuts[i - 1] or @can_stay_joined(wanted, i) }
   }
@@ -173,7 +175,6 @@ fn choose_cuts(command_count: Int, runs: [SharedRun], max_windows: Int) -> List<
   var cuts = List.filled(command_count, false), spare = max_windows - 1
   cuts[command_count - 1] = true
   for at, run in runs {
-    invariant cuts.size == command_count and cuts[command_count - 1]
     invariant cuts.count_of(true) + spare == max_windows
     invariant if is_ample {
       every i in 1..command_count { cuts[i - 1] or not has_edge(runs[..at], i) }

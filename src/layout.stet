@@ -312,7 +312,6 @@ fn Draft.add_station(
   proved require 0 <= commands_end, commands_end + @readings_size <= Int.max_value()
   claim @has_added(old self, plant, at, commands_end) and @tables[at].commands == old windows
 
-  proof sizes_at_station(plant, at)
   @tables[at].commands = windows
   @size = max(@size, commands_end + @readings_size)
   @readings_size -= total_size(plant.stations[at].readings)

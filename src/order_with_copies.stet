@@ -6,7 +6,7 @@ part proofs/order_with_copies
 
 import ./plant { CommandId, Plant, Station }
 import ./proofs/bounds { one_more_copy, some_lists }
-import ./proofs/slots { bytes_of_run, still_selects, window_onto_run }
+import ./proofs/slots { still_selects, window_onto_run }
 import ./rules {
   all_exist, command_bytes, fewest_windows, has_no_repeats, listed_readings, lists_out_of_reach,
   selects, size_of_lists, size_with_copies, slot_start, starts_window, windows_needed,
@@ -55,7 +55,6 @@ pub fn OrderWithCopies.of(plant: Plant, order: [CommandId]) -> OrderWithCopies? 
     invariant size == slot_start(plant, order, slot) and are_places(places, plant, order, slot)
 
     place = Window { offset: size, size: plant.commands[id].value.size }
-    proof bytes_of_run(plant, order, slot, slot + 1)
     size = try size.checked_add(place.size)
     proof window_onto_run(plant, order, slot, slot + 1, place)
     places[id] = place

@@ -113,9 +113,7 @@ fn returned_rows(readings: [Field], table: WindowTable, message: [u8]) -> List<R
   claim shows_readings(result, "reads", readings, table)
 
   var rows = List<Rows>()
-  for i, reading in readings_in(readings, table) {
-    invariant shows_readings(rows, "reads", readings[..i], table)
-
+  for reading in readings_in(readings, table) {
     rows.push(value_rows("reads", reading, message[reading.bytes.offset..reading.bytes.end()]))
   }
 
